@@ -1,0 +1,109 @@
+// One lump of ice, which is the whole comet or a fragment of it.
+import ./space { Motion, Planet, Ring, Vector }
+
+pub type Mass = Int where 1 <= it <= 1000
+
+// A body that has split or crashed stays where that happened, and keeps its prizes and its trail.
+pub type Fate = flying | split | crashed
+
+// The radius of a body of mass 1.
+const grain_radius = 0.05
+
+// The least distance between two points of a trail.
+const trail_spacing = 1.0
+
+pub type Body {
+  // The pieces that it descends from, as in B2a. This is empty for the whole comet.
+  lineage: Text,
+  pub readonly mass: Mass,
+  pub readonly motion: Motion,
+  pub readonly fate: Fate = :flying,
+  // The rings that it has scored at, by their positions in the tour's list.
+  pub readonly scored: List<Size> = [],
+  // Where it has been, up to a little short of where it is.
+  pub readonly trail: List<Vector>,
+}
+  // No body scores twice at one ring.
+  claim every ring in @scored { @scored.count(each => each == ring) == 1 }
+
+pub fn Body.comet(mass: Mass, motion: Motion) -> Body {
+  Body { lineage: "", mass, motion, trail: [motion.position] }
+}
+
+pub fn Body.name(self) -> Str {
+  if @lineage.is_empty() { "Comet" } else { @lineage }
+}
+
+pub fn Body.is_flying(self) -> Bool { @fate is :flying }
+
+pub fn radius(mass: Mass) -> F64 { grain_radius * F64(mass).cbrt() }
+
+// Returns the largest tide that a body withstands. Smaller ones have fewer cracks, and one of mass
+// 1 has no parts to split into.
+pub fn strength(mass: Mass) -> Int? {
+  claim (result is none) == (mass == 1)
+
+  if mass == 1 { none } else { 75 + 360 / mass }
+}
+
+pub fn Body.tide(self, planets: [Planet]) -> Int {
+  space.tide(planets, @motion.position, radius(@mass))
+}
+
+pub fn Body.must_split(self, planets: [Planet]) -> Bool {
+  @is_flying() and strength(@mass) is some(limit) and @tide(planets) > limit
+}
+
+// Moves on by one tick, and scores at each ring on the way.
+pub fn Body.fly(edit self, planets: [Planet], rings: [Ring]) {
+  start = @motion.position
+  @motion = @motion.after_tick(planets)
+  end = @motion.position
+
+  for index, ring in rings {
+    if ring.is_crossed(start, end) { @scored.push_unique(index) }
+  }
+
+  if @trail.last() is some(last) and (end - last).length() >= trail_spacing { @trail.push(end) }
+  if planets.any(planet => planet.contains(end)) { @fate = :crashed }
+}
+
+pub fn Body.push(edit self, change: Vector) { @motion.velocity += change }
+
+// Divides a mass into three nearly equal parts, or two if that's all there is.
+fn share_out(mass: Mass) -> List<Mass> {
+  require mass >= 2
+  claim result.sum() == mass and 2 <= result.size <= 3
+
+  outer = (mass + 1) / 3
+  if mass == 2 { [1, 1] } else { [outer, mass - 2 * outer, outer] }
+}
+
+// Fragments are named as astronomers do it: A, then A1, then A1a.
+fn piece_lineage(parent: Str, index: Size) -> Text {
+  marks = if parent.is_empty() { "ABC" } else if parent.size % 2 == 1 { "123" } else { "abc" }
+  "{parent}{Char(marks[index])}"
+}
+
+// Breaks the body into a line of pieces that points at the planet, and returns them, the nearest
+// first. They all keep its velocity, so it's only their distances that draw them apart.
+pub fn Body.split(edit self, planets: [Planet]) -> List<Body> {
+  proved require @must_split(planets)
+  claim result.sum(piece => piece.mass) == @mass and result.size >= 2
+
+  @fate = :split
+  masses = share_out(@mass)
+  reach = space.stretch_axis(planets, @motion.position) * radius(@mass)
+  var pieces = List<Body>()
+  for index, mass in masses {
+    // This runs from 1 at the near side to -1 at the far side.
+    side = 1.0 - 2.0 * F64(index) / F64(masses.size - 1)
+    motion = Motion { ..@motion, position: @motion.position + reach * side }
+    lineage = piece_lineage(@lineage, index)
+    pieces.push(Body { lineage, mass, motion, trail: [motion.position] })
+  }
+
+  pieces
+}
+
+pub fn Body.score(self, rings: [Ring]) -> Int { @scored.sum(index => rings[index].prize) }
