@@ -56,6 +56,15 @@ pub fn Body.must_split(self, planets: [Planet]) -> Bool {
 
 // Moves on by one tick, and scores at each ring on the way.
 pub fn Body.fly(edit self, planets: [Planet], rings: [Ring]) {
+  proved require @is_flying()
+  claim @mass == old @mass and @fate is not :split
+
+  // It has scored at just the rings that it had before, and those that this move went through.
+  claim every index, ring in rings {
+    is_crossed = ring.is_crossed(old @motion.position, @motion.position)
+    @scored.has(index) == ((old @scored).has(index) or is_crossed)
+  }
+
   start = @motion.position
   @motion = @motion.after_tick(planets)
   end = @motion.position
@@ -90,6 +99,7 @@ fn piece_lineage(parent: Str, index: Size) -> Text {
 pub fn Body.split(edit self, planets: [Planet]) -> List<Body> {
   proved require @must_split(planets)
   claim result.sum(piece => piece.mass) == @mass and result.size >= 2
+  claim @fate is :split and every piece in result { piece.is_flying() }
 
   @fate = :split
   masses = share_out(@mass)

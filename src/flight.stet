@@ -1,0 +1,131 @@
+// One flight through a tour: the string of bodies, the jets and the clock. Nothing here is random,
+// so the same puffs at the same ticks always give the same flight.
+import vectors { vec2 }
+import ./body { Body }
+import ./space { Planet }
+import ./tour { Tour }
+
+// The change in velocity from one puff.
+const puff_speed = 0.125
+
+// The way that a puff pushes the leader.
+pub table Direction | x: Int | y: Int {
+  left              | -1     | 0
+  right             | 1      | 0
+  up                | 0      | -1
+  down              | 0      | 1
+}
+
+// The puffs since the last tick, added up, so that one can be taken back by its opposite.
+pub data Burn { x: Int = 0, y: Int = 0 }
+
+fn Burn.puffs(self) -> Int { @x.abs() + @y.abs() }
+
+pub type Flight {
+  pub readonly tour: Tour,
+  // Every body that there has been, in the order of the string. One that has split is followed by
+  // its pieces.
+  pub readonly bodies: List<Body>,
+  pub readonly tick: Int = 0,
+  pub readonly burn: Burn = Burn {},
+  puffs_spent: Int = 0,
+}
+  // No ice appears or vanishes.
+  claim total_mass(@bodies) == @tour.mass
+
+  // Nothing that's flying is under more tide than it can stand.
+  claim every each in @bodies { not each.must_split(@tour.planets) }
+
+  // The jets never fire more often than the tour allows.
+  claim 0 <= @puffs_spent and @puffs_spent + @burn.puffs() <= @tour.puffs
+
+// A body that has split has given its mass to its pieces.
+spec fn total_mass(bodies: [Body]) -> Int {
+  bodies.sum(each => if each.fate is :split { 0 } else { each.mass })
+}
+
+pub fn Flight.new(take tour: Tour) -> Flight {
+  var bodies: List<Body> = [Body.comet(tour.mass, tour.start)]
+  break_up(edit bodies, tour.planets)
+  Flight { tour, bodies }
+}
+
+fn find_leader(bodies: [Body]) -> Size? { bodies.find_where(each => each.is_flying()) }
+
+// Returns the position in `bodies` of the one that steers.
+pub fn Flight.leader(self) -> Size? { find_leader(@bodies) }
+
+pub fn Flight.puffs_left(self) -> Int { @tour.puffs - @puffs_spent - @burn.puffs() }
+
+pub fn Flight.flying_count(self) -> Int { @bodies.count(each => each.is_flying()) }
+
+pub fn Flight.score(self) -> Int { @bodies.sum(each => each.score(@tour.rings)) }
+
+pub fn Flight.is_over(self) -> Bool {
+  @tick >= @tour.days * space.ticks_per_day or @leader() is none
+}
+
+// Adds a puff to the burn that the next tick applies, if there's one left to fire.
+pub fn Flight.fire(edit self, direction: Direction) {
+  burn = Burn { x: @burn.x + direction.x, y: @burn.y + direction.y }
+  if not @is_over() and @puffs_spent + burn.puffs() <= @tour.puffs { @burn = burn }
+}
+
+// Moves on by this many ticks, or to the end of the tour if that comes first.
+pub fn Flight.advance(edit self, ticks: Int) {
+  for _ in 0..ticks {
+    if @is_over() { return }
+    @step()
+  }
+}
+
+fn Flight.step(edit self) {
+  steer(edit @bodies, @burn)
+  @puffs_spent += @burn.puffs()
+  @burn = Burn {}
+
+  fly_all(edit @bodies, @tour)
+  break_up(edit @bodies, @tour.planets)
+  @tick += 1
+}
+
+fn steer(edit bodies: List<Body>, burn: Burn) {
+  claim total_mass(bodies) == total_mass(old bodies) and bodies.size == old bodies.size
+
+  // Only the first body that's flying can change.
+  claim every at, before in old bodies {
+    is_first = before.is_flying() and every ahead in 0..at { not (old bodies)[ahead].is_flying() }
+    is_first or identical(bodies[at], before)
+  }
+
+  leader = find_leader(bodies) else return
+  bodies[leader].push(vec2(F64(burn.x), F64(burn.y)) * puff_speed)
+}
+
+fn fly_all(edit bodies: List<Body>, tour: Tour) {
+  claim total_mass(bodies) == total_mass(old bodies)
+
+  for edit each in bodies {
+    if each.is_flying() { each.fly(tour.planets, tour.rings) }
+  }
+}
+
+// Splits each body that the tide is too strong for, and then any such pieces of it.
+fn break_up(edit bodies: List<Body>, planets: [Planet]) {
+  claim total_mass(bodies) == total_mass(old bodies)
+  claim every each in bodies { not each.must_split(planets) }
+
+  var at = 0
+  while at < bodies.size {
+    invariant total_mass(bodies) == total_mass(old bodies)
+    invariant every done in 0..at { not bodies[done].must_split(planets) }
+
+    if bodies[at].must_split(planets) {
+      pieces = bodies[at].split(planets)
+      behind = bodies.split_off(at + 1)
+      bodies.append(pieces + behind)
+    }
+
+    at += 1
+  }
+}

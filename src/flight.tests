@@ -1,0 +1,126 @@
+import ./samples { sample_tour }
+
+const day = space.ticks_per_day
+
+type Puffs = Int where 0 <= it <= 31
+type Wait = Int where 0 <= it <= 300
+type Move = fire(Direction, Puffs) | wait(Wait)
+
+fn Flight.fire_many(edit self, direction: Direction, puffs: Int) {
+  for _ in 0..puffs { @fire(direction) }
+}
+
+fn Flight.make(edit self, move: Move) {
+  match move {
+    :fire(direction, puffs) => @fire_many(direction, puffs)
+    :wait(ticks) => @advance(ticks)
+  }
+}
+
+// Brakes by this many puffs at the start, and then coasts.
+fn dive(puffs: Int, days: Int) -> Flight {
+  var flight = Flight.new(sample_tour())
+  flight.fire_many(:up, puffs)
+  flight.advance(days * day)
+  flight
+}
+
+fn flying_names(flight: Flight) -> List<Text> {
+  flight.bodies.filter(each => each.is_flying()).map(each => Text(each.name()))
+}
+
+test "a whole comet gets one prize from each ring, and the tour ends on time" {
+  flight = dive(0, days: 99)
+  expect flying_names(flight) == ["Comet"] and flight.score() == 35
+  expect flight.is_over() and flight.tick == 20 * day
+}
+
+test "a closer pass makes more pieces, and each gets its own prizes" {
+  expect flying_names(dive(3, days: 20)) == ["A", "B", "C"]
+  expect dive(3, days: 20).score() == 3 * 35
+  expect dive(10, days: 8).flying_count() == 9
+  expect dive(19, days: 8).flying_count() == 24
+}
+
+test "the nearer pieces pull ahead, and the string spreads" {
+  gaps = [8, 10, 12].map(days => {
+    pieces = dive(3, days).bodies
+    (pieces[1].motion.position - pieces[3].motion.position).length()
+  })
+
+  expect gaps[0] < gaps[1] < gaps[2]
+
+  // A is the first back to ring 2.
+  var flight = dive(3, days: 8)
+  while flight.bodies.all(each => not each.scored.has(1)) { flight.advance(1) }
+  expect flight.bodies.filter(each => each.scored.has(1)).map(each => Text(each.name())) == ["A"]
+}
+
+test "the tour ends early if everything crashes" {
+  flight = dive(30, days: 20)
+  expect flight.is_over() and flight.tick < 6 * day and flight.leader() is none
+}
+
+test "the jets move only the leader" (direction: Direction) {
+  var coasting = dive(10, days: 8), steered = copy coasting
+  steered.fire(direction)
+  coasting.advance(1)
+  steered.advance(1)
+
+  for at, each in steered.bodies {
+    change = each.motion.velocity - coasting.bodies[at].motion.velocity
+    if each.name() == "A1" {
+      expect (change - vec2(F64(direction.x), F64(direction.y)) * 0.125).length() < 0.001
+    } else {
+      expect each == coasting.bodies[at]
+    }
+  }
+}
+
+test "the next piece takes over when the leader crashes" {
+  var flight = dive(3, days: 11)
+  flight.fire_many(:up, 27)
+  while flight.bodies.any(each => each.name().starts_with("A") and each.is_flying()) {
+    expect not flight.is_over()
+    flight.advance(1)
+  }
+
+  expect flight.leader() is some(at) and flight.bodies[at].name() == "B"
+}
+
+test "a puff can be taken back until time moves on" {
+  var flight = Flight.new(sample_tour())
+  flight.fire_many(:up, 99)
+  expect flight.puffs_left() == 0 and flight.burn == Burn { y: -30 }
+  flight.fire_many(:down, 30)
+  expect flight == Flight.new(sample_tour())
+
+  flight.fire(:up)
+  flight.advance(1)
+  flight.fire(:down)
+  expect flight.puffs_left() == 28
+}
+
+test "a comet that starts too near a planet is split at once" {
+  start = space.Motion { position: vec2(-23.0, 0.0), velocity: vec2(0.0, 40.0) }
+  expect Flight.new(Tour { ..sample_tour(), start }).flying_count() == 24
+}
+
+test "the rules hold whatever the player does" (brake: Puffs, moves: List<Move>) {
+  var flight = dive(brake, days: 3), score = 0
+  for move in moves.first_items(20) {
+    flight.make(move)
+    expect flight.score() >= score and flight.puffs_left() >= 0
+    score = flight.score()
+
+    var mass = 0
+    for each in flight.bodies {
+      is_strained = each.mass > 1 and each.tide(flight.tour.planets) > 75 + 360 / each.mass
+      if each.fate is not :crashed { expect is_strained == (each.fate is :split) }
+      if each.fate is not :split { mass += each.mass }
+      expect Set.of(each.scored).size == each.scored.size
+    }
+
+    expect mass == 24
+  }
+}
