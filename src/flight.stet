@@ -61,6 +61,9 @@ pub fn Flight.flying_count(self) -> Int { @bodies.count(each => each.is_flying()
 
 pub fn Flight.score(self) -> Int { @bodies.sum(each => each.score(@tour.rings)) }
 
+// Returns how many bodies have scored at a ring.
+pub fn Flight.scorers(self, ring: Size) -> Int { @bodies.count(each => each.scored.has(ring)) }
+
 pub fn Flight.is_over(self) -> Bool {
   @tick >= @tour.days * space.ticks_per_day or @leader() is none
 }

@@ -1,4 +1,4 @@
-import ./samples { sample_tour }
+import ./samples { dive, sample_tour }
 
 const day = space.ticks_per_day
 
@@ -15,14 +15,6 @@ fn Flight.make(edit self, move: Move) {
     :fire(direction, puffs) => @fire_many(direction, puffs)
     :wait(ticks) => @advance(ticks)
   }
-}
-
-// Brakes by this many puffs at the start, and then coasts.
-fn dive(puffs: Int, days: Int) -> Flight {
-  var flight = Flight.new(sample_tour())
-  flight.fire_many(:up, puffs)
-  flight.advance(days * day)
-  flight
 }
 
 fn flying_names(flight: Flight) -> List<Text> {

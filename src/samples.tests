@@ -1,5 +1,6 @@
 // A small tour for tests, which stays the same when the real ones are tuned.
 import vectors { vec2 }
+import ./flight { Flight }
 import ./space { Motion, Planet, Ring }
 import ./tour { Tour }
 
@@ -17,4 +18,12 @@ pub fn sample_tour() -> Tour {
     puffs: 30,
     days: 20,
   }
+}
+
+// Brakes by this many puffs at the start, and then coasts.
+pub fn dive(puffs: Int, days: Int) -> Flight {
+  var flight = Flight.new(sample_tour())
+  for _ in 0..puffs { flight.fire(:up) }
+  flight.advance(days * space.ticks_per_day)
+  flight
 }

@@ -1,0 +1,169 @@
+// Draws the sky: the planets, the rings, and the bodies with their tails.
+import math { tau }
+import random
+import vectors { vec2 }
+import extra/tui { Color, Frame, Style }
+import ./body { Body }
+import ./flight { Flight }
+import ./palette { Tint }
+import ./sketch { Sketch, dots_across, dots_down }
+import ./space { Planet, Ring, Vector }
+
+// The part of the sky that tours are laid out in, which is centered on the origin.
+const sky_size = vec2(160.0, 82.0)
+const close_up_zoom = 4.0
+const star_count = 60
+
+// How many points of its trail a flying body shows.
+const tail_length = 10
+
+// Half the thickness that a ring is drawn with, as if it were turned a little toward the viewer.
+const ring_depth = 1.7
+
+// `focus` is the point of the sky that's in the middle, and `scale` is dots for each unit of
+// length.
+type Chart { sketch: Sketch, size: Vector, focus: Vector, scale: F64 }
+
+fn Chart.new(frame: Frame, focus: Vector, zoom: F64) -> Chart {
+  size = vec2(F64(frame.columns * dots_across), F64(frame.rows * dots_down))
+  scale = zoom * min(size.x / sky_size.x, size.y / sky_size.y)
+  Chart { sketch: Sketch.new(frame.columns, frame.rows), size, focus, scale }
+}
+
+// Draws a flight in progress. A close-up follows the leader.
+pub fn draw_flight(edit frame: Frame, flight: Flight, is_close_up: Bool) {
+  var chart = if is_close_up and flight.leader() is some(leader) {
+    Chart.new(frame, flight.bodies[leader].motion.position, close_up_zoom)
+  } else {
+    Chart.new(frame, vec2(0.0, 0.0), 1.0)
+  }
+
+  chart.draw_stars()
+  for at, each in flight.bodies {
+    if each.is_flying() { chart.draw_tail(each, tint_of(flight, at)) }
+  }
+
+  chart.finish(edit frame, flight)
+  if flight.leader() is some(leader) { chart.mark_leader(edit frame, flight.bodies[leader]) }
+}
+
+// Each body's tint comes from how much mass is ahead of it, so it doesn't change when others split.
+pub fn tint_of(flight: Flight, at: Size) -> Tint {
+  if at == 0 { return palette.ice }
+  ahead = flight.bodies[..at].sum(each => if each.fate is :split { 0 } else { each.mass })
+  palette.along_string((F64(ahead) + F64(flight.bodies[at].mass) / 2.0) / F64(flight.tour.mass))
+}
+
+// Draws the planets and rings over the dots so far, and then the text over those.
+fn Chart.finish(edit self, edit frame: Frame, flight: Flight) {
+  for index, planet in flight.tour.planets { @draw_planet(planet, palette.planet(index)) }
+  for ring in flight.tour.rings { @draw_ring(ring) }
+
+  for row in 0..frame.rows {
+    frame.put(0, row, " ".repeat(frame.columns), palette.style(palette.ice))
+  }
+
+  @sketch.paint(edit frame, palette.night)
+  for index, ring in flight.tour.rings { @label_ring(edit frame, ring, flight.scorers(index)) }
+  for at, each in flight.bodies { @mark_body(edit frame, each, tint_of(flight, at)) }
+}
+
+fn Chart.to_dots(self, point: Vector) -> Vector { (point - @focus) * @scale + @size / 2.0 }
+
+fn Chart.to_cell(self, point: Vector) -> (Int, Int) {
+  cell = @to_dots(point).over(vec2(F64(dots_across), F64(dots_down)))
+  (cell.x.floor().to_int_clamped(), cell.y.floor().to_int_clamped())
+}
+
+fn Chart.line(edit self, from: Vector, to: Vector, color: Color) {
+  @sketch.line(@to_dots(from), @to_dots(to), color)
+}
+
+fn Chart.put(self, edit frame: Frame, point: Vector, text: Str, style: Style) {
+  (column, row) = @to_cell(point)
+  frame.put(column, row, text, style)
+}
+
+fn Chart.draw_stars(edit self) {
+  var rng = random.new(9)
+  for _ in 0..star_count {
+    point = vec2(rng.float() - 0.5, rng.float() - 0.5).times(sky_size) * 1.2
+    @sketch.dot(@to_dots(point), palette.color(palette.ice, 0.15 + 0.2 * rng.float()))
+  }
+}
+
+// A planet has bands of cloud, and is lit from the upper left.
+fn Chart.draw_planet(edit self, planet: Planet, tint: Tint) {
+  center = @to_dots(planet.center)
+  radius = planet.radius * @scale
+  reach = radius.ceil().to_int_clamped()
+  for y in -reach..=reach {
+    for x in -reach..=reach {
+      dot = center.map(F64.floor) + vec2(F64(x) + 0.5, F64(y) + 0.5)
+      offset = (dot - center) / radius
+      if offset.length() > 1.0 { continue }
+      brightness = 0.8 - 0.2 * (offset.x + offset.y) + 0.07 * (offset.y * 11.0).sin()
+      @sketch.dot(dot, palette.color(tint, brightness))
+    }
+  }
+}
+
+fn Chart.draw_ring(edit self, ring: Ring) {
+  center = ring.from.mix(ring.to, 0.5)
+  along = ring.to - center
+  across = along.perpendicular().normalize_or_zero() * ring_depth
+  sides = 24
+  rim = List.filled_by(sides + 1, corner => {
+    angle = tau * F64(corner) / F64(sides)
+    center + along * angle.cos() + across * angle.sin()
+  })
+
+  for corner in 0..sides {
+    @line(rim[corner], rim[corner + 1], palette.color(palette.ring))
+  }
+}
+
+fn Chart.draw_tail(edit self, flying: Body, tint: Tint) {
+  points = flying.trail.last_items(tail_length) + [flying.motion.position]
+  for at in 1..points.size {
+    brightness = 0.25 + 0.65 * F64(at) / F64(points.size)
+    @line(points[at - 1], points[at], palette.color(tint, brightness))
+  }
+}
+
+// The label has the ring's prize, and how many bodies have collected it.
+fn Chart.label_ring(self, edit frame: Frame, ring: Ring, scorers: Int) {
+  label = if scorers == 0 { "{ring.prize}" } else { "{ring.prize}×{scorers}" }
+  (column, row) = @to_cell(ring.to + vec2(ring_depth, 0.0))
+  frame.put(column + 1, row, label, palette.style(palette.ring, bold: scorers > 0))
+}
+
+fn Chart.mark_body(self, edit frame: Frame, marked: Body, tint: Tint) {
+  position = marked.motion.position
+  match marked.fate {
+    :flying =>
+      @put(edit frame, position, if marked.mass > 3 { "●" } else { "•" }, palette.style(tint))
+    :crashed => @put(edit frame, position, "×", palette.style(palette.danger))
+    :split => {}
+  }
+}
+
+// A leader that's out of sight is shown by an arrow at the edge.
+fn Chart.mark_leader(self, edit frame: Frame, leader: Body) {
+  if frame.columns == 0 or frame.rows == 0 { return }
+  (column, row) = @to_cell(leader.motion.position)
+  glyph = if column < 0 {
+    "←"
+  } else if column >= frame.columns {
+    "→"
+  } else if row < 0 {
+    "↑"
+  } else if row >= frame.rows {
+    "↓"
+  } else {
+    "@"
+  }
+
+  style = palette.style(palette.ice, bold: true)
+  frame.put(column.clamp(0, frame.columns - 1), row.clamp(0, frame.rows - 1), glyph, style)
+}

@@ -1,0 +1,48 @@
+import ./samples { dive, sample_tour }
+import ./space { Motion }
+import ./tour { Tour }
+
+type Side = Int where 0 <= it <= 12
+
+fn picture(flight: Flight, size: (Int, Int) = (80, 20), is_close_up: Bool = false) -> Text {
+  var frame = Frame.new(size)
+  draw_flight(edit frame, flight, is_close_up)
+  frame.text()
+}
+
+fn char_at(text: Str, column: Size, row: Size) -> Char { text.lines()[row].char_list()[column] }
+
+test "the comet, the planet and the rings' prizes are where the tour puts them" {
+  sky = picture(dive(0, days: 0))
+  expect char_at(sky, 54, 10) == '@' and char_at(sky, 25, 10) == '⣿'
+  expect sky.lines()[7].contains("10") and sky.lines()[10].contains("25")
+}
+
+test "followers are beads, and a ring counts those that have scored" {
+  sky = picture(dive(3, days: 12))
+  expect sky.count("@") == 1 and sky.count("●") == 2 and sky.contains("10×3")
+}
+
+test "a close-up has the leader in the middle" {
+  expect char_at(picture(dive(3, days: 12), is_close_up: true), 40, 10) == '@'
+}
+
+test "a crash leaves a mark" { expect picture(dive(30, days: 20)).contains("×") }
+
+test "an arrow at the edge points to a leader that's out of sight" {
+  start = Motion { position: vec2(500.0, 0.0), velocity: vec2(0.0, 0.0) }
+  expect char_at(picture(Flight.new(Tour { ..sample_tour(), start })), 79, 10) == '→'
+}
+
+test "a fragment keeps its tint when one ahead of it splits" {
+  tints = [dive(3, days: 12), dive(19, days: 12)].map(flight => {
+    tint_of(flight, flight.bodies.find_where(each => each.name() == "C") else panic("no C"))
+  })
+
+  expect tints[0] == tints[1]
+}
+
+test "a chart can be drawn at any small size" (columns: Side, rows: Side, is_close_up: Bool) {
+  sky = picture(dive(10, days: 9), (columns, rows), is_close_up)
+  expect sky.lines().all(line => line.char_count() <= columns)
+}
