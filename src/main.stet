@@ -1,6 +1,6 @@
 // comets
 //
-// Shows a screen on the terminal until the user quits.
+// A String of Comets, a game for the terminal.
 import cli
 import io
 import screen_io { ScreenIo }
@@ -9,7 +9,7 @@ import extra/term_ui as ui
 import ./app { App }
 import ./view
 
-// Counts key presses.
+// Skim planets to break your comet into pieces, then thread the string through distant rings.
 data Options is cli.Cli {}
 
 // How long the program has to finish after a signal such as SIGTERM.
@@ -17,8 +17,9 @@ const time_to_stop = 5s
 
 // Takes over the terminal, runs the view until it ends, and then puts the terminal back.
 fn run_on_screen(edit app: App) -> ui.Ending {
+  options = ui.Options { uses_mouse: false }
   (ending, received) = terminal.full_screen(time_to_stop, screen => with ScreenIo = screen.io() {
-    ui.run(edit app, (edit draft, edit provider) => with ui.View = edit provider {
+    ui.run(edit app, options, (edit draft, edit provider) => with ui.View = edit provider {
       view.show(edit draft)
     })
   })
@@ -35,7 +36,6 @@ fn main() -> u8 {
     return io.report(1, "comets: can't use the terminal: {e}")
   }
 
-  // Save the user's work however it ended, but act on what they chose only after a quit.
   match ending {
     :quit => 0
     :interrupted => 130  // as a shell reports Ctrl-C

@@ -8,6 +8,7 @@ import ./tour { Tour }
 // alone, it just misses being split, and each puff upward takes it closer.
 pub fn sample_tour() -> Tour {
   Tour {
+    title: "Sample",
     planets: [Planet { center: vec2(-30.0, 0.0), radius: 6.0, pull: 10_000.0 }],
     rings: [
       Ring { from: vec2(-10.0, -38.0), to: vec2(-10.0, -12.0), prize: 10 },

@@ -5,6 +5,7 @@ import ./space { Motion, Planet, Ring }
 pub type Days = Int where 1 <= it <= 1000
 
 pub data Tour {
+  title: Text,
   planets: List<Planet>,
   rings: List<Ring>,
   // The comet, as it sets out.

@@ -1,0 +1,120 @@
+// The screen of a flight in progress, and its keys.
+import extra/term_ui as ui
+import extra/tui { Key, Run }
+import ./body { Mass }
+import ./chart
+import ./flight { Burn, Direction, Flight }
+import ./lines { bright, faint, plain }
+import ./palette
+import ./play { Play }
+import ./space
+
+const gauge_width = 20
+
+const jet_keys: [(Key, Direction); 8] = [
+  (:left, :left),
+  (:right, :right),
+  (:up, :up),
+  (:down, :down),
+  (:char('a'), :left),
+  (:char('d'), :right),
+  (:char('w'), :up),
+  (:char('s'), :down),
+]
+
+pub fn show(edit current: Play) {
+  lines.show(heading(current))
+  ui.canvas((edit frame) => chart.draw_flight(edit frame, current.flight, current.is_close_up))
+  lines.show(leader_line(current.flight))
+  lines.show(followers_line(current.flight))
+  lines.key_help([
+    ("←↑↓→", "jets"),
+    ("space", if current.is_paused { "go" } else { "pause" }),
+    ("f", "fast"),
+    ("z", "zoom"),
+    ("r", "retry"),
+    ("q", "quit"),
+  ])
+
+  for (key, direction) in jet_keys {
+    if ui.is_pressed(key) { current.fire(direction) }
+  }
+
+  if ui.is_pressed(:char(' ')) { current.is_paused = not current.is_paused }
+  if ui.is_pressed(:char('f')) { current.is_fast = not current.is_fast }
+  if ui.is_pressed(:char('z')) { current.is_close_up = not current.is_close_up }
+  if not current.is_paused and ui.every("beat", play.beat) { current.run_beat() }
+}
+
+fn heading(current: Play) -> List<Run> {
+  shown = current.flight
+  tenths = shown.tick * 10 / space.ticks_per_day
+  [
+    bright(shown.tour.title),
+    faint("   Day "),
+    plain("{tenths / 10}.{tenths % 10}/{shown.tour.days}"),
+    faint("   Score "),
+    bright("{shown.score()}", palette.ring),
+    faint("   Jets "),
+    plain("{shown.puffs_left()}"),
+    bright(burn_text(shown.burn)),
+    bright(if current.is_paused { "   PAUSED" } else { "" }),
+    bright(if current.is_fast { "   FAST" } else { "" }),
+  ]
+}
+
+fn burn_text(burn: Burn) -> Text {
+  var text = ""
+  if burn.x != 0 {
+    text += if burn.x < 0 { " ←{-burn.x}" } else { " →{burn.x}" }
+  }
+
+  if burn.y != 0 {
+    text += if burn.y < 0 { " ↑{-burn.y}" } else { " ↓{burn.y}" }
+  }
+
+  text
+}
+
+fn leader_line(shown: Flight) -> List<Run> {
+  leader = shown.bodies[shown.leader() else return []]
+  tide = leader.tide(shown.tour.planets)
+  runs: List<Run> = [
+    faint("Leader  "),
+    bright(leader.name().pad_end(5)),
+    faint(" mass "),
+    plain("{leader.mass}".pad_end(2)),
+    faint("  tide "),
+    plain("{tide}".pad_start(3) + " "),
+  ]
+  strength = body.strength(leader.mass) else return runs + [plain(" solid: too small to split")]
+  runs + gauge(tide, strength) + [faint(" strength "), plain("{strength}")]
+}
+
+// Nothing flies with more tide than strength, so this can't overflow its width.
+fn gauge(tide: Int, strength: Int) -> List<Run> {
+  filled = tide * gauge_width / strength
+  tint = palette.ring.mix(palette.danger, F64(tide) / F64(strength))
+  [bright("━".repeat(filled), tint), faint("┄".repeat(gauge_width - filled) + "┫")]
+}
+
+// Bodies of one mass have one strength, so each mass is shown once, with the worst tide on any.
+fn followers_line(shown: Flight) -> List<Run> {
+  leader = shown.leader() else return []
+  var groups = Map<Mass, (Int, Int)>()
+  for follower in shown.bodies[leader + 1..] {
+    if not follower.is_flying() { continue }
+    edit group = groups.get_or_insert(follower.mass, (0, 0))
+    group = (group.0 + 1, max(group.1, follower.tide(shown.tour.planets)))
+  }
+
+  if groups.is_empty() { return [faint("Behind  nothing")] }
+  var runs: List<Run> = [faint("Behind")]
+  for mass in groups.keys().sorted().reversed() {
+    (count, tide) = groups[mass]
+    strain = if body.strength(mass) is some(strength) { "{tide}/{strength}" } else { "solid" }
+    runs += [plain("  {count}×"), faint(" mass {mass} "), plain(strain)]
+  }
+
+  runs
+}

@@ -1,0 +1,27 @@
+// Rows of text in the game's few styles, for the screens to share.
+import extra/term_ui as ui
+import extra/tui { Run }
+import ./palette { Tint }
+
+pub fn plain(text: Str) -> Run { Run { text, style: palette.style(palette.ice, 0.85) } }
+
+pub fn faint(text: Str) -> Run { Run { text, style: palette.style(palette.ice, 0.55) } }
+
+pub fn bright(text: Str, tint: Tint = palette.ice) -> Run {
+  Run { text, style: palette.style(tint, bold: true) }
+}
+
+pub fn show(take runs: List<Run>, align: ui.Align = :left) {
+  ui.styled_text(runs, wraps: false, align: align)
+}
+
+// Lists keys beside what they do.
+pub fn key_help(keys: [(Str, Str)], align: ui.Align = :left) {
+  var runs = List<Run>()
+  for (key, action) in keys {
+    if not runs.is_empty() { runs.push(faint("  ")) }
+    runs += [plain(key), faint(" {action}")]
+  }
+
+  show(runs, align)
+}

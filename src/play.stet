@@ -1,0 +1,35 @@
+// A flight as the player sees it: paused or running, and at what pace.
+import ./flight { Direction, Flight }
+import ./tour { Tour }
+
+// The real time between two frames.
+pub const beat = 33ms
+
+table Pace | ticks_per_beat: Int {
+  slow     | 1
+  normal   | 3
+  fast     | 12
+}
+
+// A close pass is over in a moment, so time slows down while the leader feels this much tide.
+const slow_motion_tide = 45
+
+pub type Play {
+  pub readonly flight: Flight,
+  pub is_paused: Bool = true,
+  pub is_fast: Bool = false,
+  pub is_close_up: Bool = false,
+}
+
+pub fn Play.new(take tour: Tour) -> Play { Play { flight: Flight.new(tour) } }
+
+fn Play.pace(self) -> Pace {
+  if @is_fast { return :fast }
+  leader = @flight.leader() else return :normal
+  tide = @flight.bodies[leader].tide(@flight.tour.planets)
+  if tide >= slow_motion_tide { :slow } else { :normal }
+}
+
+pub fn Play.fire(edit self, direction: Direction) { @flight.fire(direction) }
+
+pub fn Play.run_beat(edit self) { @flight.advance(@pace().ticks_per_beat) }
