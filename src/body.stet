@@ -12,9 +12,15 @@ const grain_radius = 0.05
 // The least distance between two points of a trail.
 const trail_spacing = 1.0
 
+// How many points of its trail a flying body shows. A new piece starts with its parent's.
+const tail_length = 10
+
 pub type Body {
   // The pieces that it descends from, as in B2a. This is empty for the whole comet.
   lineage: Text,
+  // Goes up by 1 for each split that left it on the far side, and down for the near side. Bodies
+  // that have the same lag follow similar orbits.
+  pub readonly lag: Int = 0,
   pub readonly mass: Mass,
   pub readonly motion: Motion,
   pub readonly fate: Fate = :flying,
@@ -30,13 +36,18 @@ pub fn Body.comet(mass: Mass, motion: Motion) -> Body {
   Body { lineage: "", mass, motion, trail: [motion.position] }
 }
 
+pub fn Body.is_whole(self) -> Bool { @lineage.is_empty() }
+
 pub fn Body.name(self) -> Str {
-  if @lineage.is_empty() { "Comet" } else { @lineage }
+  if @is_whole() { "Comet" } else { @lineage }
 }
 
 pub fn Body.is_flying(self) -> Bool { @fate is :flying }
 
-pub fn radius(mass: Mass) -> F64 { grain_radius * F64(mass).cbrt() }
+// Returns the end of its trail, up to where it is.
+pub fn Body.tail(self) -> List<Vector> { @trail.last_items(tail_length) + [@motion.position] }
+
+fn radius(mass: Mass) -> F64 { grain_radius * F64(mass).cbrt() }
 
 // Returns the largest tide that a body withstands. Smaller ones have fewer cracks, and one of mass
 // 1 has no parts to split into.
@@ -106,11 +117,11 @@ pub fn Body.split(edit self, planets: [Planet]) -> List<Body> {
   reach = space.stretch_axis(planets, @motion.position) * radius(@mass)
   var pieces = List<Body>()
   for index, mass in masses {
-    // This runs from 1 at the near side to -1 at the far side.
-    side = 1.0 - 2.0 * F64(index) / F64(masses.size - 1)
-    motion = Motion { ..@motion, position: @motion.position + reach * side }
+    // This runs from -1 at the near side to 1 at the far side.
+    side = 2 * index / (masses.size - 1) - 1
+    motion = Motion { ..@motion, position: @motion.position - reach * F64(side) }
     lineage = piece_lineage(@lineage, index)
-    pieces.push(Body { lineage, mass, motion, trail: [motion.position] })
+    pieces.push(Body { lineage, lag: @lag + side, mass, motion, trail: @tail() })
   }
 
   pieces

@@ -14,9 +14,6 @@ const sky_size = vec2(160.0, 82.0)
 const close_up_zoom = 4.0
 const star_count = 60
 
-// How many points of its trail a flying body shows.
-const tail_length = 10
-
 // Half the thickness that a ring is drawn with, as if it were turned a little toward the viewer.
 const ring_depth = 1.7
 
@@ -38,34 +35,42 @@ pub fn draw_flight(edit frame: Frame, flight: Flight, is_close_up: Bool) {
     Chart.new(frame, vec2(0.0, 0.0), 1.0)
   }
 
-  chart.draw_stars()
-  for at, each in flight.bodies {
-    if each.is_flying() { chart.draw_tail(each, tint_of(flight, at)) }
+  chart.draw_backdrop(edit frame, flight)
+  for each in flight.bodies {
+    if each.is_flying() { chart.draw_tail(each) }
   }
 
-  chart.finish(edit frame, flight)
+  chart.paint_layer(edit frame)
+  chart.draw_foreground(edit frame, flight)
   if flight.leader() is some(leader) { chart.mark_leader(edit frame, flight.bodies[leader]) }
 }
 
-// Each body's tint comes from how much mass is ahead of it, so it doesn't change when others split.
-pub fn tint_of(flight: Flight, at: Size) -> Tint {
-  if at == 0 { return palette.ice }
-  ahead = flight.bodies[..at].sum(each => if each.fate is :split { 0 } else { each.mass })
-  palette.along_string((F64(ahead) + F64(flight.bodies[at].mass) / 2.0) / F64(flight.tour.mass))
+pub fn tint_of(tinted: Body) -> Tint {
+  if tinted.is_whole() { palette.ice } else { palette.fragment(tinted.lag) }
 }
 
-// Draws the planets and rings over the dots so far, and then the text over those.
-fn Chart.finish(edit self, edit frame: Frame, flight: Flight) {
-  for index, planet in flight.tour.planets { @draw_planet(planet, palette.planet(index)) }
-  for ring in flight.tour.rings { @draw_ring(ring) }
+// A cell has only one color, so each layer's cells replace those below and don't mix with them.
+fn Chart.paint_layer(edit self, edit frame: Frame) {
+  @sketch.paint(edit frame, palette.night)
+  @sketch = Sketch.new(frame.columns, frame.rows)
+}
 
+fn Chart.draw_backdrop(edit self, edit frame: Frame, flight: Flight) {
   for row in 0..frame.rows {
     frame.put(0, row, " ".repeat(frame.columns), palette.style(palette.ice))
   }
 
-  @sketch.paint(edit frame, palette.night)
+  @draw_stars()
+  @paint_layer(edit frame)
+  for index, planet in flight.tour.planets { @draw_planet(planet, palette.planet(index)) }
+  @paint_layer(edit frame)
+}
+
+fn Chart.draw_foreground(edit self, edit frame: Frame, flight: Flight) {
+  for ring in flight.tour.rings { @draw_ring(ring) }
+  @paint_layer(edit frame)
   for index, ring in flight.tour.rings { @label_ring(edit frame, ring, flight.scorers(index)) }
-  for at, each in flight.bodies { @mark_body(edit frame, each, tint_of(flight, at)) }
+  for each in flight.bodies { @mark_body(edit frame, each) }
 }
 
 fn Chart.to_dots(self, point: Vector) -> Vector { (point - @focus) * @scale + @size / 2.0 }
@@ -123,11 +128,11 @@ fn Chart.draw_ring(edit self, ring: Ring) {
   }
 }
 
-fn Chart.draw_tail(edit self, flying: Body, tint: Tint) {
-  points = flying.trail.last_items(tail_length) + [flying.motion.position]
+fn Chart.draw_tail(edit self, flying: Body) {
+  points = flying.tail()
   for at in 1..points.size {
     brightness = 0.25 + 0.65 * F64(at) / F64(points.size)
-    @line(points[at - 1], points[at], palette.color(tint, brightness))
+    @line(points[at - 1], points[at], palette.color(tint_of(flying), brightness))
   }
 }
 
@@ -138,11 +143,11 @@ fn Chart.label_ring(self, edit frame: Frame, ring: Ring, scorers: Int) {
   frame.put(column + 1, row, label, palette.style(palette.ring, bold: scorers > 0))
 }
 
-fn Chart.mark_body(self, edit frame: Frame, marked: Body, tint: Tint) {
+fn Chart.mark_body(self, edit frame: Frame, marked: Body) {
   position = marked.motion.position
+  bead = if marked.mass > 3 { "●" } else { "•" }
   match marked.fate {
-    :flying =>
-      @put(edit frame, position, if marked.mass > 3 { "●" } else { "•" }, palette.style(tint))
+    :flying => @put(edit frame, position, bead, palette.style(tint_of(marked)))
     :crashed => @put(edit frame, position, "×", palette.style(palette.danger))
     :split => {}
   }

@@ -34,12 +34,18 @@ test "an arrow at the edge points to a leader that's out of sight" {
   expect char_at(picture(Flight.new(Tour { ..sample_tour(), start })), 79, 10) == '→'
 }
 
-test "a fragment keeps its tint when one ahead of it splits" {
-  tints = [dive(3, days: 12), dive(19, days: 12)].map(flight => {
-    tint_of(flight, flight.bodies.find_where(each => each.name() == "C") else panic("no C"))
-  })
+test "pieces that have just split off still have a tail" {
+  var flight = dive(3, days: 6)
+  while flight.bodies.size == 1 { flight.advance(1) }
+  expect flight.bodies.all(each => (each.tail()[0] - each.motion.position).length() > 8.0)
+}
 
-  expect tints[0] == tints[1]
+test "the tints follow the order in which the string spreads" {
+  flight = dive(19, days: 9)
+  pieces = flight.bodies.filter(each => each.is_flying())
+  by_distance = pieces.sorted_by(each => (each.motion.position - vec2(-30.0, 0.0)).length())
+  expect tint_of(by_distance[0]) == palette.fragment(-3)
+  expect tint_of(by_distance[23]) == palette.fragment(3)
 }
 
 test "a chart can be drawn at any small size" (columns: Side, rows: Side, is_close_up: Bool) {

@@ -13,20 +13,19 @@ pub const danger = vec3(255.0, 95.0, 85.0)
 const planets = [vec3(235.0, 160.0, 105.0), vec3(110.0, 165.0, 240.0), vec3(150.0, 210.0, 160.0)]
 
 const rainbow = [
-  vec3(90.0, 255.0, 190.0),
-  vec3(80.0, 200.0, 255.0),
-  vec3(150.0, 140.0, 255.0),
-  vec3(255.0, 120.0, 200.0),
+  vec3(170.0, 255.0, 130.0),
+  vec3(80.0, 250.0, 180.0),
+  vec3(70.0, 215.0, 250.0),
+  vec3(100.0, 160.0, 255.0),
+  vec3(165.0, 130.0, 255.0),
+  vec3(230.0, 120.0, 240.0),
+  vec3(255.0, 120.0, 175.0),
 ]
 
 pub fn planet(index: Size) -> Tint { planets[index % planets.size] }
 
-// Returns the tint of a fragment, from 0 at the head of the string to just under 1 at its end.
-pub fn along_string(place: F64) -> Tint {
-  scaled = place * F64(rainbow.size - 1)
-  index = scaled.floor().to_int(0, rainbow.size - 2) else panic("a place is within the string")
-  rainbow[index].mix(rainbow[index + 1], scaled - F64(index))
-}
+// Fragments run from green at the head of the string to pink at its end.
+pub fn fragment(lag: Int) -> Tint { rainbow[(rainbow.size / 2 + lag).clamp(0, rainbow.size - 1)] }
 
 pub fn color(tint: Tint, brightness: F64 = 1.0) -> Color {
   lit = tint * brightness
