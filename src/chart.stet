@@ -14,6 +14,9 @@ const sky_size = vec2(160.0, 82.0)
 const close_up_zoom = 4.0
 const star_count = 60
 
+// A forecast is dotted, with one dot for this many points of a trail.
+const forecast_spacing = 2
+
 // Half the thickness that a ring is drawn with, as if it were turned a little toward the viewer.
 const ring_depth = 1.7
 
@@ -27,8 +30,9 @@ fn Chart.new(frame: Frame, focus: Vector, zoom: F64) -> Chart {
   Chart { sketch: Sketch.new(frame.columns, frame.rows), size, focus, scale }
 }
 
-// Draws a flight in progress. A close-up follows the leader.
-pub fn draw_flight(edit frame: Frame, flight: Flight, is_close_up: Bool) {
+// Draws a flight in progress, and the paths that lead to its forecast. A close-up follows the
+// leader.
+pub fn draw_flight(edit frame: Frame, flight: Flight, forecast: Flight, is_close_up: Bool) {
   var chart = if is_close_up and flight.leader() is some(leader) {
     Chart.new(frame, flight.bodies[leader].motion.position, close_up_zoom)
   } else {
@@ -36,6 +40,7 @@ pub fn draw_flight(edit frame: Frame, flight: Flight, is_close_up: Bool) {
   }
 
   chart.draw_backdrop(edit frame, flight)
+  chart.draw_forecast(edit frame, flight, forecast)
   for each in flight.bodies {
     if each.is_flying() { chart.draw_tail(each) }
   }
@@ -71,6 +76,33 @@ fn Chart.draw_foreground(edit self, edit frame: Frame, flight: Flight) {
   @paint_layer(edit frame)
   for index, ring in flight.tour.rings { @label_ring(edit frame, ring, flight.scorers(index)) }
   for each in flight.bodies { @mark_body(edit frame, each) }
+}
+
+// The leader's path is the brightest, and goes on top.
+fn Chart.draw_forecast(edit self, edit frame: Frame, flight: Flight, forecast: Flight) {
+  leader = flight.bodies[flight.leader() else return]
+  var marks = List<Body>()
+  for future in forecast.bodies.reversed() {
+    present = flight.bodies.first_where(each => each.name() == future.name())
+    if present is some(known) and not known.is_flying() { continue }
+
+    brightness = if future.name() == leader.name() { 0.7 } else { 0.42 }
+    color = palette.color(tint_of(future), brightness)
+
+    // Rounding keeps the dots still as the body moves along them.
+    first = (present?.trail.size else 0).round_up(forecast_spacing)
+    for at in first..future.trail.size by forecast_spacing {
+      @sketch.dot(@to_dots(future.trail[at]), color)
+    }
+
+    if not future.is_flying() { marks.push(future) }
+  }
+
+  @paint_layer(edit frame)
+  for marked in marks.sorted_by(each => each.fate is :crashed) {
+    (glyph, tint) = if marked.fate is :split { ("*", palette.ice) } else { ("×", palette.danger) }
+    @put(edit frame, marked.motion.position, glyph, palette.style(tint, 0.8))
+  }
 }
 
 fn Chart.to_dots(self, point: Vector) -> Vector { (point - @focus) * @scale + @size / 2.0 }

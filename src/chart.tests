@@ -6,7 +6,7 @@ type Side = Int where 0 <= it <= 12
 
 fn picture(flight: Flight, size: (Int, Int) = (80, 20), is_close_up: Bool = false) -> Text {
   var frame = Frame.new(size)
-  draw_flight(edit frame, flight, is_close_up)
+  draw_flight(edit frame, flight, flight, is_close_up)
   frame.text()
 }
 
@@ -51,4 +51,14 @@ test "the tints follow the order in which the string spreads" {
 test "a chart can be drawn at any small size" (columns: Side, rows: Side, is_close_up: Bool) {
   sky = picture(dive(10, days: 9), (columns, rows), is_close_up)
   expect sky.lines().all(line => line.char_count() <= columns)
+}
+
+test "the forecast marks where the comet will split or crash, but not where it has" {
+  marks = [(0, 0), (3, 0), (3, 9), (30, 0)].map(((puffs, day)) => {
+    var frame = Frame.new((80, 20))
+    draw_flight(edit frame, dive(puffs, day), dive(puffs, days: 12), false)
+    (frame.text().contains("*"), frame.text().replace("10×", "").contains("×"))
+  })
+
+  expect marks == [(false, false), (true, false), (false, false), (true, true)]
 }

@@ -59,6 +59,8 @@ pub fn Flight.puffs_left(self) -> Int { @tour.puffs - @puffs_spent - @burn.puffs
 
 pub fn Flight.flying_count(self) -> Int { @bodies.count(each => each.is_flying()) }
 
+pub fn Flight.crash_count(self) -> Int { @bodies.count(each => each.fate is :crashed) }
+
 pub fn Flight.score(self) -> Int { @bodies.sum(each => each.score(@tour.rings)) }
 
 // Returns how many bodies have scored at a ring.

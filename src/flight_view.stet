@@ -24,9 +24,13 @@ const jet_keys: [(Key, Direction); 8] = [
 
 pub fn show(edit current: Play) {
   lines.show(heading(current))
-  ui.canvas((edit frame) => chart.draw_flight(edit frame, current.flight, current.is_close_up))
+  ui.canvas((edit frame) => {
+    chart.draw_flight(edit frame, current.flight, current.forecast, current.is_close_up)
+  })
+
   lines.show(leader_line(current.flight))
   lines.show(followers_line(current.flight))
+  lines.show(forecast_line(current.flight, current.forecast))
   lines.key_help([
     ("←↑↓→", "jets"),
     ("space", if current.is_paused { "go" } else { "pause" }),
@@ -117,4 +121,17 @@ fn followers_line(shown: Flight) -> List<Run> {
   }
 
   runs
+}
+
+fn forecast_line(shown: Flight, forecast: Flight) -> List<Run> {
+  crashes = forecast.crash_count() - shown.crash_count()
+  horizon = if forecast.is_over() { "by the end" } else { "in {play.forecast_days} days" }
+  [
+    faint("Ahead   "),
+    plain(forecast.flying_count().with_noun("piece", "pieces")),
+    faint(" flying and "),
+    bright("+{forecast.score() - shown.score()}", palette.ring),
+    faint(" points {horizon}"),
+    bright(if crashes > 0 { "   {crashes} will crash" } else { "" }, palette.danger),
+  ]
 }

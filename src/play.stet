@@ -1,5 +1,6 @@
 // A flight as the player sees it: paused or running, and at what pace.
 import ./flight { Direction, Flight }
+import ./space
 import ./tour { Tour }
 
 // The real time between two frames.
@@ -14,14 +15,30 @@ table Pace | ticks_per_beat: Int {
 // A close pass is over in a moment, so time slows down while the leader feels this much tide.
 const slow_motion_tide = 45
 
+// The forecast stops well short of a tour's end, which leaves the rest to the player's judgment.
+pub const forecast_days = 12
+
 pub type Play {
   pub readonly flight: Flight,
+  // The flight as it will be if the jets aren't fired again.
+  pub readonly forecast: Flight,
   pub is_paused: Bool = true,
   pub is_fast: Bool = false,
   pub is_close_up: Bool = false,
 }
+  // The forecast is never out of date.
+  claim identical(@forecast, look_ahead(@flight))
 
-pub fn Play.new(take tour: Tour) -> Play { Play { flight: Flight.new(tour) } }
+fn look_ahead(flight: Flight) -> Flight {
+  var future = flight
+  future.advance(forecast_days * space.ticks_per_day)
+  future
+}
+
+pub fn Play.new(take tour: Tour) -> Play {
+  flight = Flight.new(tour)
+  Play { forecast: look_ahead(flight), flight }
+}
 
 fn Play.pace(self) -> Pace {
   if @is_fast { return :fast }
@@ -30,6 +47,12 @@ fn Play.pace(self) -> Pace {
   if tide >= slow_motion_tide { :slow } else { :normal }
 }
 
-pub fn Play.fire(edit self, direction: Direction) { @flight.fire(direction) }
+pub fn Play.fire(edit self, direction: Direction) {
+  @flight.fire(direction)
+  @forecast = look_ahead(@flight)
+}
 
-pub fn Play.run_beat(edit self) { @flight.advance(@pace().ticks_per_beat) }
+pub fn Play.run_beat(edit self) {
+  @flight.advance(@pace().ticks_per_beat)
+  @forecast = look_ahead(@flight)
+}

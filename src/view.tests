@@ -75,3 +75,10 @@ test "time slows down for a close pass" {
 
   expect steps == Set.of([1, 3])
 }
+
+test "the forecast answers each puff" {
+  var game = flying()
+  expect game.press("").contains("1 piece flying and +0 points in 12 days")
+  expect game.press("w".repeat(8)).contains("9 pieces flying")
+  expect game.press("w".repeat(20)).contains("+0 points by the end   24 will crash")
+}
