@@ -12,6 +12,10 @@ import ./space { Planet, Ring, Vector }
 // The part of the sky that tours are laid out in, which is centered on the origin.
 const sky_size = vec2(160.0, 82.0)
 const close_up_zoom = 4.0
+
+// The final picture zooms out to fit the trails, but not so far that one stray shrinks the rest.
+const widest_zoom = 0.7
+
 const star_count = 60
 
 // A forecast is dotted, with one dot for this many points of a trail.
@@ -50,6 +54,36 @@ pub fn draw_flight(edit frame: Frame, flight: Flight, forecast: Flight, is_close
   if flight.leader() is some(leader) { chart.mark_leader(edit frame, flight.bodies[leader]) }
 }
 
+// Draws every body's whole trail. The body at `highlighted` is drawn in white, over the others.
+pub fn draw_trails(edit frame: Frame, flight: Flight, highlighted: Size?) {
+  var chart = Chart.new(frame, vec2(0.0, 0.0), zoom_to_fit(flight))
+  chart.draw_backdrop(edit frame, flight)
+
+  // Most pieces have a middling lag, so the rare tints go on last.
+  for each in flight.bodies.sorted_by(each => each.lag.abs()) {
+    chart.draw_trail(each, palette.color(tint_of(each), 0.8))
+  }
+
+  chart.paint_layer(edit frame)
+  if highlighted is some(at) {
+    chart.draw_trail(flight.bodies[at], palette.color(palette.ice))
+  }
+
+  chart.paint_layer(edit frame)
+  chart.draw_foreground(edit frame, flight)
+}
+
+fn zoom_to_fit(flight: Flight) -> F64 {
+  var reach = 1.0
+  for each in flight.bodies {
+    for point in each.trail {
+      reach = max(reach, point.over(sky_size / 2.0).max_abs_component())
+    }
+  }
+
+  max(1.0 / reach, widest_zoom)
+}
+
 pub fn tint_of(tinted: Body) -> Tint {
   if tinted.is_whole() { palette.ice } else { palette.fragment(tinted.lag) }
 }
@@ -86,7 +120,7 @@ fn Chart.draw_forecast(edit self, edit frame: Frame, flight: Flight, forecast: F
     present = flight.bodies.first_where(each => each.name() == future.name())
     if present is some(known) and not known.is_flying() { continue }
 
-    brightness = if future.name() == leader.name() { 0.7 } else { 0.42 }
+    brightness = if future.name() == leader.name() { 0.75 } else { 0.55 }
     color = palette.color(tint_of(future), brightness)
 
     // Rounding keeps the dots still as the body moves along them.
@@ -166,6 +200,11 @@ fn Chart.draw_tail(edit self, flying: Body) {
     brightness = 0.25 + 0.65 * F64(at) / F64(points.size)
     @line(points[at - 1], points[at], palette.color(tint_of(flying), brightness))
   }
+}
+
+fn Chart.draw_trail(edit self, traced: Body, color: Color) {
+  points = traced.trail + [traced.motion.position]
+  for at in 1..points.size { @line(points[at - 1], points[at], color) }
 }
 
 // The label has the ring's prize, and how many bodies have collected it.

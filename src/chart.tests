@@ -62,3 +62,12 @@ test "the forecast marks where the comet will split or crash, but not where it h
 
   expect marks == [(false, false), (true, false), (false, false), (true, true)]
 }
+
+test "the final picture zooms out for trails that stray, up to a limit" {
+  zooms = [0.0, 100.0, 900.0].map(x => {
+    start = Motion { position: vec2(x, 0.0), velocity: vec2(0.0, 0.0) }
+    zoom_to_fit(Flight.new(Tour { ..sample_tour(), start }))
+  })
+
+  expect zooms == [1.0, 0.8, 0.7]
+}

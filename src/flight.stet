@@ -66,6 +66,17 @@ pub fn Flight.score(self) -> Int { @bodies.sum(each => each.score(@tour.rings)) 
 // Returns how many bodies have scored at a ring.
 pub fn Flight.scorers(self, ring: Size) -> Int { @bodies.count(each => each.scored.has(ring)) }
 
+// Returns the positions in `bodies` of those that the results list. One that split before it scored
+// is left out, since its pieces stand for it.
+pub fn Flight.scorecard(self) -> List<Size> {
+  var listed = List<Size>()
+  for at, each in @bodies {
+    if each.fate is not :split or not each.scored.is_empty() { listed.push(at) }
+  }
+
+  listed
+}
+
 pub fn Flight.is_over(self) -> Bool {
   @tick >= @tour.days * space.ticks_per_day or @leader() is none
 }
@@ -82,6 +93,10 @@ pub fn Flight.advance(edit self, ticks: Int) {
     if @is_over() { return }
     @step()
   }
+}
+
+pub fn Flight.coast_to_end(edit self) {
+  while not @is_over() { @step() }
 }
 
 fn Flight.step(edit self) {

@@ -36,6 +36,7 @@ pub fn show(edit current: Play) {
     ("space", if current.is_paused { "go" } else { "pause" }),
     ("f", "fast"),
     ("z", "zoom"),
+    ("e", "end"),
     ("r", "retry"),
     ("q", "quit"),
   ])

@@ -25,6 +25,10 @@ fn Game.wait(edit self, beats: Int) -> Text {
   @press("")
 }
 
+fn Game.tick(self) -> Int {
+  if @app.stage is :playing(current) { current.flight.tick } else { panic("it isn't flying") }
+}
+
 fn flying() -> Game { Game.new() }
 
 test "a tour starts paused, and shows the comet's strength" {
@@ -68,9 +72,9 @@ test "time slows down for a close pass" {
   _ = game.wait(55)
   _ = game.press("f")
   for _ in 0..100 {
-    before = game.app.play.flight.tick
+    before = game.tick()
     _ = game.wait(1)
-    steps.add(game.app.play.flight.tick - before)
+    steps.add(game.tick() - before)
   }
 
   expect steps == Set.of([1, 3])
@@ -81,4 +85,48 @@ test "the forecast answers each puff" {
   expect game.press("").contains("1 piece flying and +0 points in 12 days")
   expect game.press("w".repeat(8)).contains("9 pieces flying")
   expect game.press("w".repeat(20)).contains("+0 points by the end   24 will crash")
+}
+
+test "when time runs out the results appear, the same as after skipping to the end" {
+  var waited = flying(), skipped = flying()
+  _ = waited.press("w".repeat(8) + "f ")
+  expect not waited.wait(269).contains("Final score")
+  expect waited.wait(1) == skipped.press("w".repeat(8) + "e")
+}
+
+test "a crash of every piece ends the tour" {
+  var game = flying()
+  _ = game.press("w".repeat(28) + "f ")
+  screen = game.wait(70)
+  expect screen.contains("Final score 0 = 10×0 + 20×0 + 30×0")
+  expect screen.contains("A1a, of mass 1, crossed no ring and crashed")
+}
+
+test "the results show every fragment's prizes, and those add up to the score" {
+  var game = flying()
+  screen = game.press("w".repeat(each(0, 4, 8, 12, 16, 19)) + "e")
+  :ended(results) = game.app.stage else panic("it hasn't ended")
+
+  var total = 0
+  for piece in results.flight.bodies {
+    var marks = "", score = 0
+    for index, prize in [10, 20, 30] {
+      marks += if piece.scored.has(index) { "●" } else { "·" }
+      if piece.scored.has(index) { score += prize }
+    }
+
+    tile = piece.name().pad_end(6) + marks + "{score}".pad_start(4)
+    expect screen.contains(tile) == (score > 0 or piece.fate is not :split)
+    total += score
+  }
+
+  expect screen.contains("Final score {total} =")
+}
+
+test "the arrows pick a piece, and z gives the whole screen to the picture" {
+  var game = flying()
+  expect game.press("w".repeat(16) + "e").contains("Comet, of mass 24, scored 30 and split")
+  expect game.press(right + right).contains("A1b, of mass 1")
+  expect not game.press("z").contains("A1b")
+  expect game.press("z").contains("A1b, of mass 1")
 }
