@@ -2,6 +2,7 @@
 import extra/term_ui as ui
 import extra/tui { Run }
 import ./palette { Tint }
+import ./tour { Targets }
 
 pub fn plain(text: Str) -> Run { Run { text, style: palette.style(palette.ice, 0.85) } }
 
@@ -24,4 +25,18 @@ pub fn key_help(keys: [(Str, Str)], align: ui.Align = :left) {
   }
 
   show(runs, align)
+}
+
+// Shows the medal that a score has won, and the score for the next one.
+pub fn standing(targets: Targets, score: Int) -> List<Run> {
+  var runs = List<Run>()
+  if targets.won(score) is some(medal) {
+    runs.push(bright("★ {medal.name}  ", palette.medal(medal)))
+  }
+
+  if targets.next(score) is some(medal) {
+    runs.push(faint("{medal.name} at {targets.score_for(medal)}"))
+  }
+
+  runs
 }

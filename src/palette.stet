@@ -1,6 +1,7 @@
 // The game's colors. It paints its own night sky, so they look the same on a light terminal.
 import vectors { Vec3, vec3 }
 import extra/tui { Color, Style }
+import ./tour { Medal }
 
 // Red, green and blue, each from 0 to 255.
 pub type Tint = Vec3<F64>
@@ -26,6 +27,12 @@ pub fn planet(index: Size) -> Tint { planets[index % planets.size] }
 
 // Fragments run from green at the head of the string to pink at its end.
 pub fn fragment(lag: Int) -> Tint { rainbow[(rainbow.size / 2 + lag).clamp(0, rainbow.size - 1)] }
+
+pub table medal(won: Medal) -> Tint {
+  :bronze => vec3(215.0, 140.0, 85.0)
+  :silver => vec3(200.0, 210.0, 225.0)
+  :gold   => vec3(255.0, 220.0, 70.0)
+}
 
 pub fn color(tint: Tint, brightness: F64 = 1.0) -> Color {
   lit = tint * brightness

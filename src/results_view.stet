@@ -23,6 +23,7 @@ pub fn show(edit results: Results) {
 
   ui.with_size((columns, rows) => {
     lines.show(heading(ended))
+    lines.show(lines.standing(ended.tour.targets, ended.score()))
     ui.canvas((edit frame) => {
       chart.draw_trails(edit frame, ended, if results.shows_scorecard { selected } else { none })
     })

@@ -2,7 +2,7 @@
 import vectors { vec2 }
 import ./flight { Flight }
 import ./space { Motion, Planet, Ring }
-import ./tour { Tour }
+import ./tour { Targets, Tour }
 
 // The comet falls from the right, and swings under the planet and through ring 1, then ring 2. Left
 // alone, it just misses being split, and each puff upward takes it closer.
@@ -18,6 +18,7 @@ pub fn sample_tour() -> Tour {
     start: Motion { position: vec2(30.0, 0.5), velocity: vec2(0.0, 8.25) },
     puffs: 30,
     days: 20,
+    targets: Targets { bronze: 100, silver: 200, gold: 300 },
   }
 }
 

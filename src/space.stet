@@ -14,7 +14,8 @@ const tide_units = 50.0
 // Planets stand still. `pull` is the acceleration that one causes at a distance of 1.
 pub data Planet { center: Vector, radius: F64, pull: F64 }
 
-// A ring is seen edge on, so its opening is the line between two points on its rim.
+// A ring is seen edge on, so its opening is the line between two points on its rim. Its label
+// goes beside `to`.
 pub data Ring { from: Vector, to: Vector, prize: Size }
 
 pub data Motion { position: Vector, velocity: Vector }

@@ -130,3 +130,10 @@ test "the arrows pick a piece, and z gives the whole screen to the picture" {
   expect not game.press("z").contains("A1b")
   expect game.press("z").contains("A1b, of mass 1")
 }
+
+test "the results show the medal, and what the next one takes" {
+  var game = flying()
+  expect game.press("e").lines()[1] == "bronze at 300"
+  expect game.press("r" + "w".repeat(16) + "ddde").lines()[1] == "★ silver  gold at 1200"
+  expect game.press("r" + "w".repeat(15) + "d".repeat(14) + "e").lines()[1] == "★ gold"
+}
