@@ -6,19 +6,27 @@ import ./tours
 // `selected` is a position in the flight's scorecard.
 pub data Results { flight: Flight, selected: Size = 0, shows_scorecard: Bool = true }
 
-pub type Stage = playing(Play) | ended(Results)
+pub type Stage = menu | playing(Play) | ended(Results)
 
-pub type App { pub stage: Stage }
+pub type App {
+  pub stage: Stage = :menu,
+  // A position in `tours.all`.
+  pub chosen: Size = 0,
+  // The best score since the program started, for each tour that has been finished.
+  pub readonly best_scores: Map<Size, Int> = Map(),
+}
 
-pub fn App.new() -> App { App { stage: :playing(Play.new(tours.all[0])) } }
+pub fn App.new() -> App { App {} }
 
-// Starts the tour from its beginning.
-pub fn App.launch(edit self) { @stage = :playing(Play.new(tours.all[0])) }
+// Starts the chosen tour from its beginning.
+pub fn App.launch(edit self) { @stage = :playing(Play.new(tours.all[@chosen])) }
 
 // Lets the string coast through any time that's left, and shows the results.
 pub fn App.finish(edit self) {
   :playing(current) = @stage else return
   var flight = current.flight
   flight.coast_to_end()
+  edit best = @best_scores.get_or_insert(@chosen, 0)
+  best = max(best, flight.score())
   @stage = :ended(Results { flight })
 }

@@ -38,6 +38,7 @@ pub fn show(edit current: Play) {
     ("z", "zoom"),
     ("e", "end"),
     ("r", "retry"),
+    ("m", "menu"),
     ("q", "quit"),
   ])
 

@@ -16,15 +16,20 @@ pub fn show(take runs: List<Run>, align: ui.Align = :left) {
   ui.styled_text(runs, wraps: false, align: align)
 }
 
+// A list's selected item is in reverse video, where several colors would look like a patchwork.
+pub fn show_item(take runs: List<Run>, is_selected: Bool) {
+  show(if is_selected { runs.map(run => bright(run.text)) } else { runs })
+}
+
 // Lists keys beside what they do.
-pub fn key_help(keys: [(Str, Str)], align: ui.Align = :left) {
+pub fn key_help(keys: [(Str, Str)]) {
   var runs = List<Run>()
   for (key, action) in keys {
     if not runs.is_empty() { runs.push(faint("  ")) }
     runs += [plain(key), faint(" {action}")]
   }
 
-  show(runs, align)
+  show(runs)
 }
 
 // Shows the medal that a score has won, and the score for the next one.

@@ -45,7 +45,7 @@ pub fn show(edit results: Results) {
 
     var keys: List<(Str, Str)> = [("z", "scores")]
     if results.shows_scorecard { keys = [("←↑↓→", "pick a piece"), ("z", "picture")] }
-    lines.key_help(keys + [("r", "retry"), ("q", "quit")])
+    lines.key_help(keys + [("r", "retry"), ("m", "menu"), ("q", "quit")])
   })
 
   if ui.is_pressed(:char('z')) { results.shows_scorecard = not results.shows_scorecard }
@@ -87,8 +87,5 @@ fn tile(shown: Body, rings: [Ring], is_selected: Bool) {
 
   runs.push(plain("{shown.score(rings)}".pad_start(4)))
   if shown.fate is :crashed { runs.push(bright("×", palette.danger)) }
-
-  // The selection is in reverse video, where several colors would look like a patchwork.
-  if is_selected { runs = runs.map(run => bright(run.text)) }
-  lines.show(runs)
+  lines.show_item(runs, is_selected)
 }

@@ -6,6 +6,8 @@ const down = "\x1b[B"
 const right = "\x1b[C"
 const left = "\x1b[D"
 
+type Side = Int where 0 <= it <= 100
+
 type Game { app: App, session: ui.Session }
 
 fn Game.new() -> Game { Game { app: App.new(), session: ui.Session.new((80, 24)) } }
@@ -29,7 +31,12 @@ fn Game.tick(self) -> Int {
   if @app.stage is :playing(current) { current.flight.tick } else { panic("it isn't flying") }
 }
 
-fn flying() -> Game { Game.new() }
+// Starts the first tour.
+fn flying() -> Game {
+  var game = Game.new()
+  _ = game.press("\r")
+  game
+}
 
 test "a tour starts paused, and shows the comet's strength" {
   var game = flying()
@@ -136,4 +143,33 @@ test "the results show the medal, and what the next one takes" {
   expect game.press("e").lines()[1] == "bronze at 300"
   expect game.press("r" + "w".repeat(16) + "ddde").lines()[1] == "★ silver  gold at 1200"
   expect game.press("r" + "w".repeat(15) + "d".repeat(14) + "e").lines()[1] == "★ gold"
+}
+
+test "the menu starts the chosen tour, and r retries that one" {
+  var game = Game.new()
+  expect game.press("").contains("so aim before you break.")
+  expect game.press(down + down + "\r").starts_with("Needle's Eye   Day 0.0")
+  expect game.press("er").starts_with("Needle's Eye   Day 0.0")
+  expect game.press("m" + down + " ").starts_with("Three Sisters")
+}
+
+test "the menu keeps each tour's best finished score" {
+  var game = flying()
+  expect game.press("w".repeat(16) + "m").count("not flown") == 4
+  _ = game.press("\r" + "w".repeat(16) + "ddde")
+  screen = game.press("re\x1b")
+  expect screen.contains("First Skim        1 planet    best 1140   ★ silver  gold at 1200")
+  expect screen.count("not flown") == 3
+}
+
+test "any keys work on a screen of any size" (columns: Side, rows: Side, choices: List<u8>) {
+  set_time_limit(120s)
+  var game = Game.new()
+  game.session.resize((columns, rows))
+  _ = game.press("")
+  for choice in choices.first_items(12) {
+    events = game.session.active_events()
+    game.session.send_event(events[choice % events.size])
+    _ = game.wait(1)
+  }
 }

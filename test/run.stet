@@ -1,6 +1,4 @@
-// Types into the built program, PROGRAM, on a terminal of its own, and checks what it draws.
-//
-// Keep this to starting, a key or two and quitting. Test whole screens with a ui.Session.
+// Plays one tour in the built program, PROGRAM, on a terminal of its own.
 import exec
 import net
 import settings
@@ -25,14 +23,16 @@ fn main() {
     input_permit: exec.any_input(),
   }
 
-  // To pass arguments, write "{program} ARG" in place of `program`.
   :started(child) = exec.start(program, options) else panic("it didn't start")
   terminal = Exec.stream(child, :input) else panic("it has no terminal")
   var screen = tui.Pane.new(80, 24, 0)
+  wait_for(terminal, edit screen, "A String of Comets")
+  terminal.add("\r".bytes)
   wait_for(terminal, edit screen, "Jets 30")
-  terminal.add("w ".bytes)
-  wait_for(terminal, edit screen, "Jets 29")
-  wait_for(terminal, edit screen, "Day 1.")
+
+  // Dive close enough to shatter, and fly the whole tour at the fast pace.
+  terminal.add(("w".repeat(16) + "dddf ").bytes)
+  wait_for(terminal, edit screen, "Final score 1140")
   terminal.add("q".bytes)
 
   // Read to the end, since it can't end while the terminal's buffer is full.
