@@ -42,6 +42,9 @@ pub fn Body.name(self) -> Str {
   if @is_whole() { "Comet" } else { @lineage }
 }
 
+// Returns whether this is that body, or a fragment of it.
+pub fn Body.comes_from(self, ancestor: Body) -> Bool { @lineage.starts_with(ancestor.lineage) }
+
 pub fn Body.is_flying(self) -> Bool { @fate is :flying }
 
 // Returns the end of its trail, up to where it is.

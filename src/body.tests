@@ -47,6 +47,13 @@ test "fragments are named after their parents" {
   expect names == ["Comet", "B", "B2"] and body.name() == "B2b"
 }
 
+test "a fragment comes from its parent, and not from its siblings" {
+  var comet = body_at(24, 10.0)
+  pieces = comet.split(crushers)
+  expect pieces[0].comes_from(comet) and pieces[0].comes_from(pieces[0])
+  expect not pieces[0].comes_from(pieces[1]) and not comet.comes_from(pieces[0])
+}
+
 test "a body that laps a ring scores there once, and its pieces start afresh" {
   rings = [
     Ring { from: vec2(0.0, 20.0), to: vec2(0.0, 30.0), prize: 10 },

@@ -112,7 +112,7 @@ fn Chart.draw_foreground(edit self, edit frame: Frame, flight: Flight) {
   for each in flight.bodies { @mark_body(edit frame, each) }
 }
 
-// The leader's path is the brightest, and goes on top.
+// The paths that the jets can still change are the brightest, and go on top.
 fn Chart.draw_forecast(edit self, edit frame: Frame, flight: Flight, forecast: Flight) {
   leader = flight.bodies[flight.leader() else return]
   var marks = List<Body>()
@@ -120,7 +120,7 @@ fn Chart.draw_forecast(edit self, edit frame: Frame, flight: Flight, forecast: F
     present = flight.bodies.first_where(each => each.name() == future.name())
     if present is some(known) and not known.is_flying() { continue }
 
-    brightness = if future.name() == leader.name() { 0.75 } else { 0.55 }
+    brightness = if future.comes_from(leader) { 0.65 } else { 0.28 }
     color = palette.color(tint_of(future), brightness)
 
     // Rounding keeps the dots still as the body moves along them.

@@ -80,12 +80,14 @@ fn details(shown: Body, rings: [Ring]) -> List<Run> {
 
 // A tile has a mark for each ring, in the order of the heading's sum.
 fn tile(shown: Body, rings: [Ring], is_selected: Bool) {
-  var runs: List<Run> = [bright(shown.name().pad_end(6), chart.tint_of(shown))]
+  var runs: List<Run> = [
+    bright(shown.name().pad_end(5), chart.tint_of(shown)),
+    bright(if shown.fate is :crashed { "×" } else { " " }, palette.danger),
+  ]
   for index in 0..rings.size {
     runs.push(if shown.scored.has(index) { bright("●", palette.ring) } else { faint("·") })
   }
 
   runs.push(plain("{shown.score(rings)}".pad_start(4)))
-  if shown.fate is :crashed { runs.push(bright("×", palette.danger)) }
   lines.show_item(runs, is_selected)
 }

@@ -122,7 +122,8 @@ test "the results show every fragment's prizes, and those add up to the score" {
       if piece.scored.has(index) { score += prize }
     }
 
-    tile = piece.name().pad_end(6) + marks + "{score}".pad_start(4)
+    crash = if piece.fate is :crashed { "×" } else { " " }
+    tile = piece.name().pad_end(5) + crash + marks + "{score}".pad_start(4)
     expect screen.contains(tile) == (score > 0 or piece.fate is not :split)
     total += score
   }
