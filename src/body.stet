@@ -65,6 +65,12 @@ pub fn Body.tide(self, planets: [Planet]) -> Int {
 }
 
 pub fn Body.must_split(self, planets: [Planet]) -> Bool {
+  // A tide that only equals the strength isn't enough.
+  claim match strength(@mass) {
+    some(limit) => result == (@fate is :flying and @tide(planets) > limit)
+    none => not result
+  }
+
   @is_flying() and strength(@mass) is some(limit) and @tide(planets) > limit
 }
 

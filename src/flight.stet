@@ -69,6 +69,10 @@ pub fn Flight.scorers(self, ring: Size) -> Int { @bodies.count(each => each.scor
 // Returns the positions in `bodies` of those that the results list. One that split before it scored
 // is left out, since its pieces stand for it.
 pub fn Flight.scorecard(self) -> List<Size> {
+  // Every body that has scored is listed, and none is listed twice.
+  claim every at, each in @bodies { each.scored.is_empty() or result.has(at) }
+  claim every entry in 1..result.size { result[entry - 1] < result[entry] }
+
   var listed = List<Size>()
   for at, each in @bodies {
     if each.fate is not :split or not each.scored.is_empty() { listed.push(at) }
@@ -83,6 +87,11 @@ pub fn Flight.is_over(self) -> Bool {
 
 // Adds a puff to the burn that the next tick applies, if there's one left to fire.
 pub fn Flight.fire(edit self, direction: Direction) {
+  claim identical(self, Flight { ..old self, burn: @burn })
+  claim if old @puffs_left() > 0 and not old @is_over() {
+    @burn.x == old @burn.x + direction.x and @burn.y == old @burn.y + direction.y
+  }
+
   burn = Burn { x: @burn.x + direction.x, y: @burn.y + direction.y }
   if not @is_over() and @puffs_spent + burn.puffs() <= @tour.puffs { @burn = burn }
 }
