@@ -13,3 +13,16 @@
 5. The forecast doesn't lie. If I leave the keys alone, what it shows is what happens.
 6. Every tour ends, and its scorecard adds up to my score.
 7. Every medal can be won, and none is won by doing nothing.
+
+## Other rules
+- Planets stand still, and bodies don't pull on each other or collide.
+- A body's strength is 75 + 360 / mass, rounded down. The tide on the screen is rounded up.
+- A body splits into three nearly equal pieces, or two if its mass is 2. They keep its velocity.
+- The "Behind" line groups the followers by mass, and shows the worst tide in each group over their strength.
+- A ring can be crossed in either direction, and pays the same whatever the fragment's mass.
+- A body that touches a planet crashes, and keeps its prizes. One that leaves the screen flies on, and may come back.
+- A puff changes the leader's velocity by the same amount whatever its mass. The puffs that are left pass to the next leader.
+- A tour ends when its days run out, or when everything has crashed.
+- Time slows while the leader's tide is 45 or more, except in fast forward. The pace never changes where anything goes.
+- A body that split without having scored isn't on the scorecard.
+- Best scores count only finished tours, and last until the program quits. Nothing is saved.
