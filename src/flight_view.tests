@@ -1,0 +1,126 @@
+// The numbers that a player steers by. The expected ones are worked out here from the rules, with
+// none of the game's own sums, tides or strengths.
+import ./body { Body }
+import ./samples { dive, sample_tour }
+
+const day = space.ticks_per_day
+
+fn text_of(runs: [Run]) -> Text { runs.map(run => run.text).join("") }
+
+// The sample tour has one planet. A grazing body's near side can be below its surface.
+fn true_pull(distance: F64) -> F64 {
+  if distance < 6.0 { 10_000.0 * distance / 216.0 } else { 10_000.0 / (distance * distance) }
+}
+
+fn true_tide(strained: Body) -> Int {
+  distance = (strained.motion.position - sample_tour().planets[0].center).length()
+  radius = 0.05 * F64(strained.mass).cbrt()
+  difference = true_pull(distance - radius) - true_pull(distance + radius)
+  (50.0 * difference.abs()).ceil().to_int_clamped()
+}
+
+fn true_strength(mass: Int) -> Int { 75 + 360 / mass }
+
+fn true_score(flight: Flight) -> Int {
+  flight.bodies.sum(each => each.scored.sum(ring => [10, 25][ring]))
+}
+
+fn still_flying(flight: Flight) -> List<Body> { flight.bodies.filter(each => each.fate is :flying) }
+
+// Looks at every tick of a dive's close pass, and a little beyond it.
+fn watch_pass(puffs: Int, look: fn(Flight)) {
+  var flight = dive(puffs, days: 4)
+  while flight.tick < 7 * day and not flight.is_over() {
+    look(flight)
+    flight.advance(1)
+  }
+}
+
+test "the Leader line has the leader's tide and strength, in numbers and on the gauge" {
+  watch_pass(each(0, 3, 10, 14, 19, 22, 23), flight => {
+    leader = still_flying(flight)[0]
+    tide = true_tide(leader)
+    start = "Leader  {leader.name().pad_end(5)} mass "
+      + "{leader.mass}".pad_end(2)
+      + "  tide "
+      + "{tide}".pad_start(3)
+
+    line = text_of(leader_line(flight))
+    if leader.mass == 1 {
+      expect line == "{start}  solid: too small to split"
+    } else {
+      strength = true_strength(leader.mass)
+      bar = "━".repeat(20 * tide / strength) + "┄".repeat(20 - 20 * tide / strength)
+      expect line == "{start} {bar}┫ strength {strength}"
+    }
+  })
+}
+
+test "the Behind line counts the followers of each mass, and has the worst tide on any" {
+  watch_pass(each(0, 3, 10, 14, 19, 22, 23), flight => {
+    followers = still_flying(flight)[1..]
+    var expected = if followers.is_empty() { "Behind  nothing" } else { "Behind" }
+    for mass in reverse 1..24 {
+      tides = followers.filter(each => each.mass == mass).map(true_tide)
+      worst = tides.max() else continue
+      strain = if mass == 1 { "solid" } else { "{worst}/{true_strength(mass)}" }
+      expected += "  {tides.size}× mass {mass} {strain}"
+    }
+
+    expect text_of(followers_line(flight)) == expected
+  })
+}
+
+// Returns the text of the whole screen.
+fn screen(take current: Play) -> List<Text> {
+  var session = ui.Session.new((80, 24))
+  frame = session.render((edit provider) => with ui.View = edit provider {
+    ui.column(height: :fill, () => show(edit current))
+  })
+
+  frame.text().lines().map(line => Text(line))
+}
+
+test "the heading has the score so far, and the Ahead line has just what's still to come" {
+  set_time_limit(120s)
+
+  // With 22 puffs, half of the pieces crash and the rest go on to score. With 23, they all crash.
+  puffs = each(0, 10, 22, 23)
+  var current = Play.new(sample_tour())
+  for _ in 0..puffs { current.fire(:up) }
+  current.is_fast = true
+
+  for today in 0..20 {
+    (now, then) = (dive(puffs, today), dive(puffs, today + 12))
+    if still_flying(now).is_empty() { break }
+
+    pieces = still_flying(then).size.with_noun("piece", "pieces")
+    horizon = if today + 12 >= 20 or puffs == 23 { "by the end" } else { "in 12 days" }
+    crashes = then.bodies.count(later => {
+      has_crashed = now.bodies.any(each => each.name() == later.name() and each.fate is :crashed)
+      later.fate is :crashed and not has_crashed
+    })
+
+    shown = screen(current)
+    warning = if crashes > 0 { "   {crashes} will crash" } else { "" }
+    points = true_score(then) - true_score(now)
+    expect shown[0].starts_with("Sample   Day {today}.0/20   Score {true_score(now)}   Jets ")
+    expect shown[20] == text_of(leader_line(now))
+    expect shown[21] == text_of(followers_line(now))
+    expect shown[22] == "Ahead   {pieces} flying and +{points} points {horizon}{warning}"
+
+    for _ in 0..10 { current.run_beat() }
+  }
+}
+
+test "the count of those that will crash goes down as they do" {
+  ending = dive(23, days: 20)
+  var counts = Set<Int>()
+  watch_pass(23, flight => {
+    to_come = 24 - flight.bodies.count(each => each.fate is :crashed)
+    expect text_of(forecast_line(flight, ending)).ends_with("   {to_come} will crash")
+    counts.add(to_come)
+  })
+
+  expect counts.size > 2
+}
