@@ -20,6 +20,7 @@
 - A body splits into three nearly equal pieces, or two if its mass is 2. They keep its velocity.
 - The "Behind" line groups the followers by mass, and shows the worst tide in each group over their strength.
 - A ring can be crossed in either direction, and pays the same whatever the fragment's mass.
+- A ring's label is drawn over any followers that pass behind it. Only the leader can cover it.
 - A body that touches a planet crashes, and keeps its prizes. One that leaves the screen flies on, and may come back.
 - A puff changes the leader's velocity by the same amount whatever its mass. The puffs that are left pass to the next leader.
 - A tour ends when its days run out, or when everything has crashed.

@@ -108,8 +108,10 @@ fn Chart.draw_backdrop(edit self, edit frame: Frame, flight: Flight) {
 fn Chart.draw_foreground(edit self, edit frame: Frame, flight: Flight) {
   for ring in flight.tour.rings { @draw_ring(ring) }
   @paint_layer(edit frame)
-  for index, ring in flight.tour.rings { @label_ring(edit frame, ring, flight.scorers(index)) }
   for each in flight.bodies { @mark_body(edit frame, each) }
+
+  // The labels go on top, since a bead over a digit would leave a wrong number.
+  for index, ring in flight.tour.rings { @label_ring(edit frame, ring, flight.scorers(index)) }
 }
 
 // The paths that the jets can still change are the brightest, and go on top.

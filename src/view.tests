@@ -1,10 +1,19 @@
 // A Session runs the view with no terminal.
 import ./play
+import ./tours
 
 const up = "\x1b[A"
 const down = "\x1b[B"
 const right = "\x1b[C"
 const left = "\x1b[D"
+
+// For each tour, keys that shatter the comet and send more pieces through some rings than others.
+const opening_burns: List<Text> = [
+  "w".repeat(16) + "ddd",
+  "d".repeat(6) + "s".repeat(18),
+  "d".repeat(7) + "w".repeat(6),
+  "a".repeat(10) + "sss",
+]
 
 type Side = Int where 0 <= it <= 100
 
@@ -129,6 +138,47 @@ test "the results show every fragment's prizes, and those add up to the score" {
   }
 
   expect screen.contains("Final score {total} =")
+}
+
+test "the final sum has each ring's own count, as the ring's label does, and it adds up" {
+  screen = flying().press("w".repeat(16) + "ddde")
+  expect screen.lines()[0] == "First Skim   Final score 1140 = 10×24 + 20×18 + 30×18"
+
+  picture = screen.lines()[1..].join("\n")
+  expect ["10×24", "20×18", "30×18"].all(label => picture.count(label) == 1)
+}
+
+test "on every tour, the final sum counts the marks on the scorecard's tiles" {
+  index = each(0..tours.all.size)
+  var game = Game.new()
+  game.session.resize((80, 50))  // The scorecard doesn't scroll at this size.
+  _ = game.press(down.repeat(index) + "\r")
+  screen = game.press(opening_burns[index] + "e")
+
+  // A tile's marks are the word before its score, and follow any × for a crash.
+  rings = tours.all[index].rings
+  var counts = List.filled(rings.size, 0), total = 0
+  for line in screen.lines() {
+    words = line.replace("×", " ").words().list()
+    for at, word in words {
+      marks = word.char_list()
+      if marks.size != rings.size or marks.any(mark => mark is not '●' | '·') { continue }
+      total += words[at + 1].to_int() else panic("a tile ends with its score")
+      for ring, mark in marks {
+        if mark == '●' { counts[ring] += 1 }
+      }
+    }
+  }
+
+  terms = List.filled_by(rings.size, ring => "{rings[ring].prize}×{counts[ring]}")
+  expect screen.lines()[0].ends_with("Final score {total} = " + terms.join(" + "))
+  expect Set.of(counts).size > 1
+}
+
+test "the details of a piece list the prizes that it won, in the order that it won them" {
+  var game = flying()
+  _ = game.press("w".repeat(16) + "ddde")
+  expect game.press(right).contains("A1a, of mass 1, scored 10 + 20 + 30 and flew on")
 }
 
 test "the arrows pick a piece, and z gives the whole screen to the picture" {
