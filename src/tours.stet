@@ -28,7 +28,7 @@ const figure_of_eight = Tour {
   ],
   rings: [
     Ring { from: vec2(-6.0, 26.0), to: vec2(4.0, 13.0), prize: 10 },
-    Ring { from: vec2(-32.0, -7.0), to: vec2(-32.0, -20.0), prize: 20 },
+    Ring { from: vec2(-32.0, -7.1), to: vec2(-32.0, -20.0), prize: 20 },
     Ring { from: vec2(-22.0, 27.0), to: vec2(-22.0, 39.0), prize: 30 },
     Ring { from: vec2(28.0, -18.0), to: vec2(28.0, -33.0), prize: 40 },
   ],

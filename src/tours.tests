@@ -42,13 +42,29 @@ test "no medal is won by doing nothing, or by a comet that stays whole" {
   expect tour.targets.won(tour.rings.sum(ring => ring.prize)) is none
 }
 
-// Splitting moves the pieces a little, so one could jump over a ring where that happens.
-test "every ring is too far from the planets for anything to split there" {
+// Splitting moves a piece by up to its parent's radius, and that hop scores nothing. So nothing may
+// split that close to a ring. The whole comet is both the widest body and the weakest.
+test "every ring is too far from the planets for a piece to hop over it in a split" {
   tour = all[each(0..all.size)]
+  hop = 0.05 * F64(tour.mass).cbrt()
   for ring in tour.rings {
-    for step in 0..=20 {
-      motion = Motion { ..tour.start, position: ring.from.mix(ring.to, F64(step) / 20.0) }
-      expect Flight.new(Tour { ..tour, start: motion }).bodies.size == 1
+    for step in 0..=100 {
+      on_ring = ring.from.mix(ring.to, F64(step) / 100.0)
+      for planet in tour.planets {
+        position = on_ring + (planet.center - on_ring).normalize_or_zero() * hop
+        expect Flight.new(Tour { ..tour, start: Motion { ..tour.start, position } }).bodies.size
+          == 1
+      }
     }
   }
+}
+
+test "a piece can't hop over the tip of the ring that's nearest to a planet" {
+  ring = figure_of_eight.rings[1]
+
+  // This is just inside the distance at which the comet splits, on the side toward the ring.
+  start = Motion { position: vec2(-32.09, -6.91), velocity: vec2(10.0, 30.0) }
+  pieces = Flight.new(Tour { ..figure_of_eight, start }).bodies[1..]
+  expect pieces.size == 3
+  expect pieces.all(piece => not ring.is_crossed(start.position, piece.motion.position))
 }
