@@ -74,16 +74,36 @@ pub fn Body.must_split(self, planets: [Planet]) -> Bool {
   @is_flying() and strength(@mass) is some(limit) and @tide(planets) > limit
 }
 
+// Says that this is the body `before` one tick later, if it set out with the motion `start`. It may
+// have split since it arrived.
+pub spec fn Body.has_flown(
+  self,
+  before: Body,
+  start: Motion,
+  planets: [Planet],
+  rings: [Ring],
+) -> Bool {
+  end = @motion.position
+  @lineage == before.lineage
+    and @mass == before.mass
+    and identical(@motion, start.after_tick(planets))
+    and (@fate is :crashed) == planets.any(planet => planet.contains(end))
+    and before.scored.is_prefix_of(@scored)
+    and every index, ring in rings {
+      @scored.has(index) == (before.scored.has(index) or ring.is_crossed(start.position, end))
+    }
+}
+
+// Says that this is the body `before`, and that nothing has happened to it but perhaps a split.
+pub spec fn Body.is_same_or_split(self, before: Body) -> Bool {
+  identical(self, before)
+    or (before.fate is :flying and identical(self, Body { ..before, fate: :split }))
+}
+
 // Moves on by one tick, and scores at each ring on the way.
 pub fn Body.fly(edit self, planets: [Planet], rings: [Ring]) {
   proved require @is_flying()
-  claim @mass == old @mass and @fate is not :split
-
-  // It has scored at just the rings that it had before, and those that this move went through.
-  claim every index, ring in rings {
-    is_crossed = ring.is_crossed(old @motion.position, @motion.position)
-    @scored.has(index) == ((old @scored).has(index) or is_crossed)
-  }
+  claim @has_flown(old self, old @motion, planets, rings) and @fate is not :split
 
   start = @motion.position
   @motion = @motion.after_tick(planets)
@@ -95,6 +115,11 @@ pub fn Body.fly(edit self, planets: [Planet], rings: [Ring]) {
 
   if @trail.last() is some(last) and (end - last).length() >= trail_spacing { @trail.push(end) }
   if planets.any(planet => planet.contains(end)) { @fate = :crashed }
+}
+
+// Says that this is the body `before`, with nothing changed but its motion.
+pub spec fn Body.is_pushed(self, before: Body, motion: Motion) -> Bool {
+  identical(self, Body { ..before, motion })
 }
 
 pub fn Body.push(edit self, change: Vector) { @motion.velocity += change }
@@ -119,7 +144,8 @@ fn piece_lineage(parent: Str, index: Size) -> Text {
 pub fn Body.split(edit self, planets: [Planet]) -> List<Body> {
   proved require @must_split(planets)
   claim result.sum(piece => piece.mass) == @mass and result.size >= 2
-  claim @fate is :split and every piece in result { piece.is_flying() }
+  claim @fate is :split and @is_same_or_split(old self)
+  claim every piece in result { piece.is_flying() and piece.scored.is_empty() }
 
   @fate = :split
   masses = share_out(@mass)

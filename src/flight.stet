@@ -2,7 +2,7 @@
 // so the same puffs at the same ticks always give the same flight.
 import vectors { vec2 }
 import ./body { Body }
-import ./space { Planet }
+import ./space { Motion, Planet }
 import ./tour { Tour }
 
 // The change in velocity from one puff.
@@ -50,12 +50,29 @@ pub fn Flight.new(take tour: Tour) -> Flight {
   Flight { tour, bodies }
 }
 
+spec fn is_first_flying(bodies: [Body], at: Int) -> Bool {
+  0 <= at < bodies.size
+    and bodies[at].is_flying()
+    and every ahead in 0..at { not bodies[ahead].is_flying() }
+}
+
 fn find_leader(bodies: [Body]) -> Size? { bodies.find_where(each => each.is_flying()) }
 
 // Returns the position in `bodies` of the one that steers.
-pub fn Flight.leader(self) -> Size? { find_leader(@bodies) }
+pub fn Flight.leader(self) -> Size? {
+  claim match result {
+    some(at) => is_first_flying(@bodies, at)
+    none => every each in @bodies { not each.is_flying() }
+  }
 
-pub fn Flight.puffs_left(self) -> Int { @tour.puffs - @puffs_spent - @burn.puffs() }
+  find_leader(@bodies)
+}
+
+pub fn Flight.puffs_left(self) -> Int {
+  claim result == @tour.puffs - @puffs_spent - @burn.x.abs() - @burn.y.abs() and result >= 0
+
+  @tour.puffs - @puffs_spent - @burn.puffs()
+}
 
 pub fn Flight.flying_count(self) -> Int { @bodies.count(each => each.is_flying()) }
 
@@ -92,6 +109,10 @@ pub fn Flight.fire(edit self, direction: Direction) {
     @burn.x == old @burn.x + direction.x and @burn.y == old @burn.y + direction.y
   }
 
+  // It adds that puff or nothing.
+  claim @burn == old @burn
+    or (@burn.x == old @burn.x + direction.x and @burn.y == old @burn.y + direction.y)
+
   burn = Burn { x: @burn.x + direction.x, y: @burn.y + direction.y }
   if not @is_over() and @puffs_spent + burn.puffs() <= @tour.puffs { @burn = burn }
 }
@@ -108,7 +129,38 @@ pub fn Flight.coast_to_end(edit self) {
   while not @is_over() { @step() }
 }
 
+// Returns the motion that a body sets out with. The burn pushes only the first that's flying.
+spec fn steered_motion(bodies: [Body], at: Int, burn: Burn) -> Motion {
+  require 0 <= at < bodies.size
+
+  motion = bodies[at].motion
+  if not is_first_flying(bodies, at) { return motion }
+  Motion { ..motion, velocity: motion.velocity + vec2(F64(burn.x), F64(burn.y)) * puff_speed }
+}
+
+// Says that `after` is what one tick makes of `before`.
+spec fn is_next(after: Body, before: Body, start: Motion, tour: Tour) -> Bool {
+  if before.is_flying() {
+    after.has_flown(before, start, tour.planets, tour.rings)
+  } else {
+    identical(after, before)
+  }
+}
+
 fn Flight.step(edit self) {
+  claim @tick == old @tick + 1
+
+  // The puffs that are paid for are those that push the leader below, and they push it just once.
+  claim @puffs_spent == old @puffs_spent + old @burn.x.abs() + old @burn.y.abs()
+    and @burn == Burn {}
+
+  // Every flying body moves and gets its prizes, and every other stays as it was.
+  claim every at, before in old @bodies {
+    any after in @bodies {
+      is_next(after, before, steered_motion(old @bodies, at, old @burn), @tour)
+    }
+  }
+
   steer(edit @bodies, @burn)
   @puffs_spent += @burn.puffs()
   @burn = Burn {}
@@ -121,10 +173,9 @@ fn Flight.step(edit self) {
 fn steer(edit bodies: List<Body>, burn: Burn) {
   claim total_mass(bodies) == total_mass(old bodies) and bodies.size == old bodies.size
 
-  // Only the first body that's flying can change.
+  // Only the first body that's flying can change, and only in its velocity.
   claim every at, before in old bodies {
-    is_first = before.is_flying() and every ahead in 0..at { not (old bodies)[ahead].is_flying() }
-    is_first or identical(bodies[at], before)
+    bodies[at].is_pushed(before, steered_motion(old bodies, at, burn))
   }
 
   leader = find_leader(bodies) else return
@@ -132,7 +183,8 @@ fn steer(edit bodies: List<Body>, burn: Burn) {
 }
 
 fn fly_all(edit bodies: List<Body>, tour: Tour) {
-  claim total_mass(bodies) == total_mass(old bodies)
+  claim total_mass(bodies) == total_mass(old bodies) and bodies.size == old bodies.size
+  claim every at, before in old bodies { is_next(bodies[at], before, before.motion, tour) }
 
   for edit each in bodies {
     if each.is_flying() { each.fly(tour.planets, tour.rings) }
@@ -143,10 +195,17 @@ fn fly_all(edit bodies: List<Body>, tour: Tour) {
 fn break_up(edit bodies: List<Body>, planets: [Planet]) {
   claim total_mass(bodies) == total_mass(old bodies)
   claim every each in bodies { not each.must_split(planets) }
+  claim every before in old bodies {
+    any after in bodies { after.is_same_or_split(before) }
+  }
 
   var at = 0
   while at < bodies.size {
     invariant total_mass(bodies) == total_mass(old bodies)
+    invariant every before in old bodies {
+      any after in bodies { after.is_same_or_split(before) }
+    }
+
     invariant every done in 0..at { not bodies[done].must_split(planets) }
 
     if bodies[at].must_split(planets) {
