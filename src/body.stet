@@ -100,6 +100,11 @@ pub spec fn Body.is_same_or_split(self, before: Body) -> Bool {
     or (before.fate is :flying and identical(self, Body { ..before, fate: :split }))
 }
 
+// Says that this is the body `before`, with every prize that it had then.
+pub spec fn Body.keeps_prizes_of(self, before: Body) -> Bool {
+  @lineage == before.lineage and before.scored.is_prefix_of(@scored)
+}
+
 // Moves on by one tick, and scores at each ring on the way.
 pub fn Body.fly(edit self, planets: [Planet], rings: [Ring]) {
   proved require @is_flying()

@@ -39,6 +39,24 @@ pub type Flight {
   // The jets never fire more often than the tour allows.
   claim 0 <= @puffs_spent and @puffs_spent + @burn.puffs() <= @tour.puffs
 
+  // A prize, once won, is kept.
+  claim every method { keeps_prizes(old @bodies, @bodies) }
+
+  // The tour stays the same, time never goes back, and a puff that has pushed is never refunded.
+  claim every method {
+    identical(@tour, old @tour) and @tick >= old @tick and @puffs_spent >= old @puffs_spent
+  }
+
+spec fn keeps_prizes(earlier: [Body], later: [Body]) -> Bool {
+  every before in earlier {
+    any after in later { after.keeps_prizes_of(before) }
+  }
+}
+
+spec fn count_scorers(bodies: [Body], ring: Int) -> Int {
+  bodies.count(each => each.scored.has(ring))
+}
+
 // A body that has split has given its mass to its pieces.
 spec fn total_mass(bodies: [Body]) -> Int {
   bodies.sum(each => if each.fate is :split { 0 } else { each.mass })
@@ -120,13 +138,19 @@ pub fn Flight.fire(edit self, direction: Direction) {
 // Moves on by this many ticks, or to the end of the tour if that comes first.
 pub fn Flight.advance(edit self, ticks: Int) {
   for _ in 0..ticks {
+    invariant keeps_prizes(old @bodies, @bodies)
+
     if @is_over() { return }
     @step()
   }
 }
 
 pub fn Flight.coast_to_end(edit self) {
-  while not @is_over() { @step() }
+  while not @is_over() {
+    invariant keeps_prizes(old @bodies, @bodies)
+
+    @step()
+  }
 }
 
 // Returns the motion that a body sets out with. The burn pushes only the first that's flying.
@@ -147,6 +171,15 @@ spec fn is_next(after: Body, before: Body, start: Motion, tour: Tour) -> Bool {
   }
 }
 
+// Says that a body has already scored at a ring, or will go through it in the next tick.
+spec fn has_prize_next(bodies: [Body], at: Int, burn: Burn, tour: Tour, ring: Int) -> Bool {
+  if not (0 <= at < bodies.size and 0 <= ring < tour.rings.size) { return false }
+  start = steered_motion(bodies, at, burn)
+  bodies[at].scored.has(ring)
+    or (bodies[at].is_flying()
+      and tour.rings[ring].is_crossed(start.position, start.after_tick(tour.planets).position))
+}
+
 fn Flight.step(edit self) {
   claim @tick == old @tick + 1
 
@@ -159,6 +192,12 @@ fn Flight.step(edit self) {
     any after in @bodies {
       is_next(after, before, steered_motion(old @bodies, at, old @burn), @tour)
     }
+  }
+
+  // Nothing else gets a prize, so a new piece has none.
+  claim every ring in 0..@tour.rings.size {
+    count_scorers(@bodies, ring) == range_list(0, old @bodies.size)
+      .count(at => has_prize_next(old @bodies, at, old @burn, @tour, ring))
   }
 
   steer(edit @bodies, @burn)
@@ -199,11 +238,19 @@ fn break_up(edit bodies: List<Body>, planets: [Planet]) {
     any after in bodies { after.is_same_or_split(before) }
   }
 
+  claim every ring: Size {
+    count_scorers(bodies, ring) == count_scorers(old bodies, ring)
+  }
+
   var at = 0
   while at < bodies.size {
     invariant total_mass(bodies) == total_mass(old bodies)
     invariant every before in old bodies {
       any after in bodies { after.is_same_or_split(before) }
+    }
+
+    invariant every ring: Size {
+      count_scorers(bodies, ring) == count_scorers(old bodies, ring)
     }
 
     invariant every done in 0..at { not bodies[done].must_split(planets) }
