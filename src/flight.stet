@@ -39,6 +39,9 @@ pub type Flight {
   // The jets never fire more often than the tour allows.
   claim 0 <= @puffs_spent and @puffs_spent + @burn.puffs() <= @tour.puffs
 
+  // It never runs past the tour's last day.
+  claim 0 <= @tick <= @tour.days * space.ticks_per_day
+
   // A prize, once won, is kept.
   claim every method { keeps_prizes(old @bodies, @bodies) }
 
@@ -117,6 +120,9 @@ pub fn Flight.scorecard(self) -> List<Size> {
 }
 
 pub fn Flight.is_over(self) -> Bool {
+  claim result
+    == (@tick == @tour.days * space.ticks_per_day or every each in @bodies { not each.is_flying() })
+
   @tick >= @tour.days * space.ticks_per_day or @leader() is none
 }
 
@@ -136,8 +142,12 @@ pub fn Flight.fire(edit self, direction: Direction) {
 }
 
 // Moves on by this many ticks, or to the end of the tour if that comes first.
-pub fn Flight.advance(edit self, ticks: Int) {
-  for _ in 0..ticks {
+pub fn Flight.advance(edit self, ticks: Size) {
+  claim terminates
+  claim @tick == old @tick + ticks or (@tick < old @tick + ticks and @is_over())
+
+  for done in 0..ticks {
+    invariant @tick == old @tick + done
     invariant keeps_prizes(old @bodies, @bodies)
 
     if @is_over() { return }
@@ -146,7 +156,12 @@ pub fn Flight.advance(edit self, ticks: Int) {
 }
 
 pub fn Flight.coast_to_end(edit self) {
+  // Every tour ends.
+  claim terminates
+  claim @is_over()
+
   while not @is_over() {
+    decreases @tour.days * space.ticks_per_day - @tick
     invariant keeps_prizes(old @bodies, @bodies)
 
     @step()
@@ -181,6 +196,7 @@ spec fn has_prize_next(bodies: [Body], at: Int, burn: Burn, tour: Tour, ring: In
 }
 
 fn Flight.step(edit self) {
+  proved require not @is_over()
   claim @tick == old @tick + 1
 
   // The puffs that are paid for are those that push the leader below, and they push it just once.
@@ -230,8 +246,13 @@ fn fly_all(edit bodies: List<Body>, tour: Tour) {
   }
 }
 
+// Returns the most bodies that these could ever amount to, counting those that split on the way. A
+// body of mass m ends as m grains at most, after m - 1 splits at most.
+spec fn most_bodies(bodies: [Body]) -> Int { bodies.sum(each => 2 * each.mass - 1) }
+
 // Splits each body that the tide is too strong for, and then any such pieces of it.
 fn break_up(edit bodies: List<Body>, planets: [Planet]) {
+  claim terminates
   claim total_mass(bodies) == total_mass(old bodies)
   claim every each in bodies { not each.must_split(planets) }
   claim every before in old bodies {
@@ -244,6 +265,7 @@ fn break_up(edit bodies: List<Body>, planets: [Planet]) {
 
   var at = 0
   while at < bodies.size {
+    decreases most_bodies(bodies[at..])
     invariant total_mass(bodies) == total_mass(old bodies)
     invariant every before in old bodies {
       any after in bodies { after.is_same_or_split(before) }

@@ -53,6 +53,10 @@ pub fn Play.fire(edit self, direction: Direction) {
 }
 
 pub fn Play.run_beat(edit self) {
+  // At any pace, each beat brings the end nearer.
+  claim terminates
+  claim @flight.is_over() or @flight.tick > old @flight.tick
+
   @flight.advance(@pace().ticks_per_beat)
   @forecast = look_ahead(@flight)
 }
