@@ -167,4 +167,40 @@ pub fn Body.split(edit self, planets: [Planet]) -> List<Body> {
   pieces
 }
 
-pub fn Body.score(self, rings: [Ring]) -> Int { @scored.sum(index => rings[index].prize) }
+pub spec fn Body.has_scored(self, ring: Int) -> Bool {
+  any index in @scored { index == ring }
+}
+
+// Goes by the rings and not by the body's own list, so it can't count a prize twice.
+pub spec fn Body.points(self, rings: [Ring]) -> Int {
+  range_list(0, rings.size)
+    .sum(index => if @has_scored(index) { prize_at(rings, index) } else { 0 })
+}
+
+pub spec fn prize_at(rings: [Ring], index: Int) -> Int { rings.get(index)?.prize else 0 }
+
+pub fn Body.score(self, rings: [Ring]) -> Int {
+  claim result == @points(rings)
+
+  proof adds_up_by_rings(@scored, rings)
+  @scored.sum(index => rings[index].prize)
+}
+
+proof fn adds_up_by_rings(scored: [Size], rings: [Ring]) {
+  require every ring in scored { scored.count(each => each == ring) == 1 }
+  claim scored.sum(index => prize_at(rings, index))
+    == range_list(0, rings.size)
+      .sum(index => if scored.has(index) { prize_at(rings, index) } else { 0 })
+
+  last = scored.last() else return
+  earlier = scored[..scored.size - 1]
+  adds_up_by_rings(earlier, rings)
+  if last < rings.size {
+    sum_differs_at(
+      range_list(0, rings.size),
+      last,
+      index => if scored.has(index) { prize_at(rings, index) } else { 0 },
+      index => if earlier.has(index) { prize_at(rings, index) } else { 0 },
+    )
+  }
+}

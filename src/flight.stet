@@ -2,7 +2,7 @@
 // so the same puffs at the same ticks always give the same flight.
 import vectors { vec2 }
 import ./body { Body }
-import ./space { Motion, Planet }
+import ./space { Motion, Planet, Ring }
 import ./tour { Tour }
 
 // The change in velocity from one puff.
@@ -57,7 +57,7 @@ spec fn keeps_prizes(earlier: [Body], later: [Body]) -> Bool {
 }
 
 spec fn count_scorers(bodies: [Body], ring: Int) -> Int {
-  bodies.count(each => each.scored.has(ring))
+  bodies.count(each => each.has_scored(ring))
 }
 
 // A body that has split has given its mass to its pieces.
@@ -99,20 +99,65 @@ pub fn Flight.flying_count(self) -> Int { @bodies.count(each => each.is_flying()
 
 pub fn Flight.crash_count(self) -> Int { @bodies.count(each => each.fate is :crashed) }
 
-pub fn Flight.score(self) -> Int { @bodies.sum(each => each.score(@tour.rings)) }
+spec fn total_points(bodies: [Body], rings: [Ring]) -> Int {
+  bodies.sum(each => each.points(rings))
+}
+
+pub fn Flight.score(self) -> Int {
+  claim result == total_points(@bodies, @tour.rings)
+
+  // It's also each ring's prize times the number of bodies that have scored there.
+  claim result == range_list(0, @tour.rings.size)
+    .sum(ring => body.prize_at(@tour.rings, ring) * count_scorers(@bodies, ring))
+
+  proof adds_up_by_rings(@bodies, @tour.rings)
+  @bodies.sum(each => each.score(@tour.rings))
+}
+
+proof fn adds_up_by_rings(bodies: [Body], rings: [Ring]) {
+  claim total_points(bodies, rings) == range_list(0, rings.size)
+    .sum(ring => body.prize_at(rings, ring) * count_scorers(bodies, ring))
+
+  sum_by_rows_or_columns(
+    bodies,
+    range_list(0, rings.size),
+    (each, ring) => if each.has_scored(ring) { body.prize_at(rings, ring) } else { 0 },
+    each => each.points(rings),
+    ring => body.prize_at(rings, ring) * count_scorers(bodies, ring),
+  )
+}
 
 // Returns how many bodies have scored at a ring.
-pub fn Flight.scorers(self, ring: Size) -> Int { @bodies.count(each => each.scored.has(ring)) }
+pub fn Flight.scorers(self, ring: Size) -> Int {
+  claim result == count_scorers(@bodies, ring)
+
+  @bodies.count(each => each.scored.has(ring))
+}
+
+spec fn listed_points(listed: [Size], bodies: [Body], rings: [Ring]) -> Int {
+  listed.sum(at => if at < bodies.size { bodies[at].points(rings) } else { 0 })
+}
 
 // Returns the positions in `bodies` of those that the results list. One that split before it scored
 // is left out, since its pieces stand for it.
 pub fn Flight.scorecard(self) -> List<Size> {
-  // Every body that has scored is listed, and none is listed twice.
-  claim every at, each in @bodies { each.scored.is_empty() or result.has(at) }
+  // Every body that has scored or hasn't split is listed, and none is listed twice.
+  claim every at, each in @bodies {
+    result.has(at) == (each.fate is not :split or not each.scored.is_empty())
+  }
+
+  claim not result.is_empty()
   claim every entry in 1..result.size { result[entry - 1] < result[entry] }
+
+  // Its entries add up to the score.
+  claim every at in result { at < @bodies.size }
+  claim listed_points(result, @bodies, @tour.rings) == total_points(@bodies, @tour.rings)
 
   var listed = List<Size>()
   for at, each in @bodies {
+    invariant listed_points(listed, @bodies, @tour.rings)
+      == total_points(@bodies[..at], @tour.rings)
+
     if each.fate is not :split or not each.scored.is_empty() { listed.push(at) }
   }
 
@@ -221,6 +266,17 @@ fn Flight.step(edit self) {
   @burn = Burn {}
 
   fly_all(edit @bodies, @tour)
+  prove every ring in 0..@tour.rings.size {
+    every at, each in @bodies {
+      each.has_scored(ring) == has_prize_next(old @bodies, at, old @burn, @tour, ring)
+    }
+  }
+
+  prove every ring in 0..@tour.rings.size {
+    count_scorers(@bodies, ring) == range_list(0, old @bodies.size)
+      .count(at => has_prize_next(old @bodies, at, old @burn, @tour, ring))
+  }
+
   break_up(edit @bodies, @tour.planets)
   @tick += 1
 }
@@ -259,7 +315,7 @@ fn break_up(edit bodies: List<Body>, planets: [Planet]) {
     any after in bodies { after.is_same_or_split(before) }
   }
 
-  claim every ring: Size {
+  claim every ring: Int {
     count_scorers(bodies, ring) == count_scorers(old bodies, ring)
   }
 
@@ -271,7 +327,7 @@ fn break_up(edit bodies: List<Body>, planets: [Planet]) {
       any after in bodies { after.is_same_or_split(before) }
     }
 
-    invariant every ring: Size {
+    invariant every ring: Int {
       count_scorers(bodies, ring) == count_scorers(old bodies, ring)
     }
 
