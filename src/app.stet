@@ -24,7 +24,11 @@ pub fn App.launch(edit self) { @stage = :playing(Play.new(tours.all[@chosen])) }
 // Lets the string coast through any time that's left, and shows the results.
 pub fn App.finish(edit self) {
   claim terminates
-  claim if old @stage is :playing(_) { @stage is :ended(results) and results.flight.is_over() }
+  claim if old @stage is :playing(played) {
+    @stage is :ended(results)
+      and results.flight.is_over()
+      and played.flight.leads_to(results.flight)
+  }
 
   :playing(current) = @stage else return
   var flight = current.flight

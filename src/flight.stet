@@ -186,12 +186,52 @@ pub fn Flight.fire(edit self, direction: Direction) {
   if not @is_over() and @puffs_spent + burn.puffs() <= @tour.puffs { @burn = burn }
 }
 
+// Only claims use this, since they can't call a function that edits. It's none once the tour is
+// over.
+fn after_tick(flight: Flight) -> Flight? {
+  if flight.is_over() { return none }
+  var next = flight
+  next.step()
+  next
+}
+
+spec fn after_coasting(flight: Flight, ticks: Int) -> Flight? {
+  if ticks <= 0 { return flight }
+  after_tick(try after_coasting(flight, ticks - 1))
+}
+
+// Says that if the jets are left alone, this flight will be exactly `later` when that tick comes.
+pub spec fn Flight.leads_to(self, later: Flight) -> Bool {
+  @tick <= later.tick
+    and after_coasting(self, later.tick - @tick) is some(reached)
+    and identical(reached, later)
+}
+
+proof fn coasting_adds_up(flight: Flight, first: Int, second: Int) {
+  require first >= 0, second >= 0
+  claim if after_coasting(flight, first) is some(between) {
+    identical(after_coasting(between, second), after_coasting(flight, first + second))
+  }
+
+  if second > 0 { coasting_adds_up(flight, first, second - 1) }
+}
+
+// A flight has only one future, however its ticks are divided into beats.
+pub proof fn has_one_future(start: Flight, sooner: Flight, later: Flight) {
+  require start.leads_to(sooner), sooner.tick <= later.tick
+  claim sooner.leads_to(later) == start.leads_to(later)
+
+  coasting_adds_up(start, sooner.tick - start.tick, later.tick - sooner.tick)
+}
+
 // Moves on by this many ticks, or to the end of the tour if that comes first.
 pub fn Flight.advance(edit self, ticks: Size) {
   claim terminates
   claim @tick == old @tick + ticks or (@tick < old @tick + ticks and @is_over())
+  claim (old self).leads_to(self)
 
   for done in 0..ticks {
+    invariant (old self).leads_to(self)
     invariant @tick == old @tick + done
     invariant keeps_prizes(old @bodies, @bodies)
 
@@ -203,10 +243,11 @@ pub fn Flight.advance(edit self, ticks: Size) {
 pub fn Flight.coast_to_end(edit self) {
   // Every tour ends.
   claim terminates
-  claim @is_over()
+  claim @is_over() and (old self).leads_to(self)
 
   while not @is_over() {
     decreases @tour.days * space.ticks_per_day - @tick
+    invariant (old self).leads_to(self)
     invariant keeps_prizes(old @bodies, @bodies)
 
     @step()

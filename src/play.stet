@@ -29,7 +29,13 @@ pub type Play {
   // The forecast is never out of date.
   claim identical(@forecast, look_ahead(@flight))
 
+  // It's what the flight will come to if the jets are left alone.
+  claim @flight.leads_to(@forecast)
+
 fn look_ahead(flight: Flight) -> Flight {
+  claim flight.leads_to(result)
+  claim result.tick == flight.tick + forecast_days * space.ticks_per_day or result.is_over()
+
   var future = flight
   future.advance(forecast_days * space.ticks_per_day)
   future
@@ -56,6 +62,13 @@ pub fn Play.run_beat(edit self) {
   // At any pace, each beat brings the end nearer.
   claim terminates
   claim @flight.is_over() or @flight.tick > old @flight.tick
+
+  // The pace never changes where anything goes. So by `flight.has_one_future`, every forecast since
+  // the last puff stays true.
+  claim (old @flight).leads_to(@flight)
+  claim if @flight.tick <= old @forecast.tick { @flight.leads_to(old @forecast) } by {
+    flight.has_one_future(old @flight, @flight, old @forecast)
+  }
 
   @flight.advance(@pace().ticks_per_beat)
   @forecast = look_ahead(@flight)
