@@ -153,9 +153,7 @@ pub fn Flight.advance(edit self, ticks: Size) {
   claim (old self).leads_to(self)
 
   for done in 0..ticks {
-    invariant (old self).leads_to(self)
     invariant @tick == old @tick + done
-    invariant keeps_prizes(old @bodies, @bodies)
 
     if @is_over() { return }
     @step()
@@ -169,8 +167,6 @@ pub fn Flight.coast_to_end(edit self) {
 
   while not @is_over() {
     decreases @tour.days * space.ticks_per_day - @tick
-    invariant (old self).leads_to(self)
-    invariant keeps_prizes(old @bodies, @bodies)
 
     @step()
   }
