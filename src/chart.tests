@@ -30,8 +30,15 @@ test "a close-up has the leader in the middle" {
 test "a crash leaves a mark" { expect picture(dive(30, days: 20)).contains("×") }
 
 test "an arrow at the edge points to a leader that's out of sight" {
-  start = Motion { position: vec2(500.0, 0.0), velocity: vec2(0.0, 0.0) }
-  expect char_at(picture(Flight.new(Tour { ..sample_tour(), start })), 79, 10) == '→'
+  (x, y, column, row, arrow) = each(
+    (500.0, 0.0, 79, 10, '→'),
+    (-500.0, 0.0, 0, 10, '←'),
+    (0.0, -500.0, 40, 0, '↑'),
+    (0.0, 500.0, 40, 19, '↓'),
+  )
+
+  start = Motion { position: vec2(x, y), velocity: vec2(0.0, 0.0) }
+  expect char_at(picture(Flight.new(Tour { ..sample_tour(), start })), column, row) == arrow
 }
 
 test "pieces that have just split off still have a tail" {
@@ -70,4 +77,109 @@ test "the final picture zooms out for trails that stray, up to a limit" {
   })
 
   expect zooms == [1.0, 0.8, 0.7]
+}
+
+// At this size the whole sky just fits, and a cell is 1 across and 2 down.
+const full_size = (160, 41)
+
+type Cell = (Int, Int)
+
+fn cell_of(point: Vector) -> Cell {
+  ((point.x + 80.0).floor().to_int_clamped(), ((point.y + 41.0) / 2.0).floor().to_int_clamped())
+}
+
+// Returns each cell that isn't blank, with its character and its color.
+fn drawn(draw: fn(edit Frame)) -> Map<Cell, (Char, Color)> {
+  var frame = Frame.new(full_size), cells = Map<Cell, (Char, Color)>()
+  draw(edit frame)
+  for row, runs in frame.runs() {
+    var column = 0
+    for run in runs {
+      for glyph in run.text.chars {
+        if glyph != ' ' { cells[(column, row)] = (glyph, run.style.color) }
+        column += 1
+      }
+    }
+  }
+
+  cells
+}
+
+fn cells_in(cells: Map<Cell, (Char, Color)>, color: Color) -> List<Cell> {
+  cells.keys().filter(cell => cells[cell].1 == color)
+}
+
+fn is_near_any(cell: Cell, others: [Cell], reach: Int) -> Bool {
+  others.any(other => (other.0 - cell.0).abs() <= reach and (other.1 - cell.1).abs() <= reach)
+}
+
+// Flies on to this tick, and returns the cells on the screen that the chosen bodies go through.
+fn cells_flown(edit flight: Flight, last_tick: Int, is_chosen: fn(Body) -> Bool) -> List<Cell> {
+  var cells = Set<Cell>()
+  while flight.tick < last_tick and not flight.is_over() {
+    flight.advance(1)
+    for each in flight.bodies {
+      (column, row) = cell_of(each.motion.position)
+      if is_chosen(each) and 0 <= column < 160 and 0 <= row < 41 { cells.add((column, row)) }
+    }
+  }
+
+  cells.keys()
+}
+
+test "the forecast's dots and marks are where the bodies then go, split and crash" {
+  puffs = each(0, 3, 10, 22)
+  var flight = dive(puffs, days: 0)
+  bare = drawn((edit frame) => draw_flight(edit frame, flight, flight, false))
+  shown = drawn((edit frame) => draw_flight(edit frame, flight, dive(puffs, days: 12), false))
+  forecast = shown.keys().filter(cell => bare.get(cell) != shown[cell])
+
+  // The dots are spaced out, and a ring can cover a few.
+  flown = cells_flown(edit flight, 12 * space.ticks_per_day, _ => true)
+  expect forecast.all(cell => flown.has(cell))
+  expect flown.all(cell => is_near_any(cell, forecast, 4))
+
+  // Where there's both a split and a crash, the crash is what matters.
+  ends = [body.Fate.split, :crashed].map(fate => {
+    Set.of(
+      flight.bodies.filter(each => each.fate == fate).map(each => cell_of(each.motion.position))
+    )
+  })
+
+  expect Set.of(forecast.filter(cell => shown[cell].0 == '*')) == ends[0].difference(ends[1])
+  expect Set.of(forecast.filter(cell => shown[cell].0 == '×')) == ends[1]
+}
+
+test "a ring is drawn from rim to rim, and a planet out to its surface" {
+  flight = dive(0, days: 0)
+  shown = drawn((edit frame) => draw_trails(edit frame, flight, none))
+
+  // The rings run from (-10, -38) to (-10, -12), and from (10, 0) to (50, 0).
+  rims = cells_in(shown, palette.color(palette.ring)).filter(cell => not shown[cell].0.is_digit())
+  rows = rims.filter(cell => cell.0 < 80).map(cell => cell.1)
+  columns = rims.filter(cell => cell.0 >= 80).map(cell => cell.0)
+  expect rows.min() == 1 and rows.max() == 14
+  expect columns.min() == 90 and columns.max() == 130
+
+  // The planet runs from (-36, 0) to (-24, 0).
+  solid = shown.keys().filter(cell => cell.1 == 20 and shown[cell].0 == '⣿').map(cell => cell.0)
+  expect solid.min() == 44 and solid.max() == 55
+}
+
+test "the final picture has every body's trail, and the chosen one's is white" {
+  var flight = dive(each(3, 22), days: 0), again = copy flight
+  flown = cells_flown(edit flight, 11 * space.ticks_per_day, _ => true)
+  expect zoom_to_fit(flight) == 1.0
+
+  shown = drawn((edit frame) => draw_trails(edit frame, flight, none))
+  expect flown.all(cell => is_near_any(cell, shown.keys(), 1))
+
+  // A piece's trail starts with its parent's tail.
+  at = flight.bodies.find_last_where(each => each.is_flying()) else panic("some pieces survive")
+  chosen = flight.bodies[at]
+  own = cells_flown(edit again, flight.tick, each => each.name() == chosen.name())
+  marked = drawn((edit frame) => draw_trails(edit frame, flight, at))
+  white = cells_in(marked, palette.color(palette.ice))
+  expect own.all(cell => is_near_any(cell, white, 4))
+  expect white.all(cell => is_near_any(cell, own + chosen.trail[..11].map(cell_of), 1))
 }
