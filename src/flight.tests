@@ -69,6 +69,15 @@ test "the jets move only the leader" (direction: Direction) {
   }
 }
 
+test "each puff that's paid for adds an eighth to the leader's velocity, and only once" {
+  start = space.Motion { position: vec2(0.0, 0.0), velocity: vec2(0.0, 0.0) }
+  var flight = Flight.new(Tour { ..sample_tour(), planets: [], start })
+  flight.fire_many(:right, 8)
+  flight.fire_many(:up, 99)
+  flight.advance(day)
+  expect flight.puffs_left() == 0 and flight.bodies[0].motion.velocity == vec2(1.0, -2.75)
+}
+
 test "the next piece takes over when the leader crashes" {
   var flight = dive(3, days: 11)
   flight.fire_many(:up, 27)
@@ -114,5 +123,9 @@ test "the rules hold whatever the player does" (brake: Puffs, moves: List<Move>)
     }
 
     expect mass == 24
+
+    // A body's pieces take its place in the string, so their names stay in order, and are distinct.
+    names = flight.bodies[1..].map(each => Text(each.name()))
+    expect names.is_sorted() and Set.of(names).size == names.size
   }
 }

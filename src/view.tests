@@ -73,6 +73,21 @@ test "space starts and stops time, f speeds it up, and r starts again" {
   expect game.press("r") == flying().press("")
 }
 
+test "the day is shown to the tenth, rounded down" {
+  var game = flying()
+  _ = game.press(" ")
+  for beat in 1..=44 {
+    expect game.wait(1).contains("Day {beat / 40}.{beat / 4 % 10}/27")
+  }
+}
+
+test "z zooms in on the leader, and out again" {
+  var game = flying()
+  wide = game.press("")
+  expect game.press("z").lines()[10].char_list()[40] == '@'
+  expect wide.lines()[10].char_list()[40] != '@' and game.press("z") == wide
+}
+
 test "after a close pass the screen has every fragment's strength" {
   var game = flying()
   _ = game.press("w".repeat(12) + "f ")
@@ -101,6 +116,12 @@ test "the forecast answers each puff" {
   expect game.press("").contains("1 piece flying and +0 points in 12 days")
   expect game.press("w".repeat(8)).contains("9 pieces flying")
   expect game.press("w".repeat(20)).contains("+0 points by the end   24 will crash")
+}
+
+test "the chart has the forecast's marks" {
+  var game = flying()
+  expect not game.press("").contains("*")
+  expect game.press("w".repeat(8)).contains("*")
 }
 
 test "when time runs out the results appear, the same as after skipping to the end" {
@@ -192,6 +213,7 @@ test "the arrows pick a piece, and z gives the whole screen to the picture" {
 test "the results show the medal, and what the next one takes" {
   var game = flying()
   expect game.press("e").lines()[1] == "bronze at 300"
+  expect game.press("r" + "w".repeat(8) + "e").lines()[1] == "★ bronze  silver at 900"
   expect game.press("r" + "w".repeat(16) + "ddde").lines()[1] == "★ silver  gold at 1200"
   expect game.press("r" + "w".repeat(15) + "d".repeat(14) + "e").lines()[1] == "★ gold"
 }
@@ -211,6 +233,19 @@ test "the menu keeps each tour's best finished score" {
   screen = game.press("re\x1b")
   expect screen.contains("First Skim        1 planet    best 1140   ★ silver  gold at 1200")
   expect screen.count("not flown") == 3
+}
+
+test "each tour has its own best score, and the menu shows the chosen tour" {
+  var game = Game.new()
+  first = game.press("")
+  expect first.contains("30") and not first.contains("50")  // These are the rings' labels.
+
+  ended = game.press(down.repeat(3) + "\r" + opening_burns[3] + "e")
+  score = ended.lines()[0].words().get(4) else panic("the heading has the score")
+  menu = game.press("m")
+  expect menu.contains("Three Sisters     3 planets   best {score} ")
+  expect menu.count("not flown") == 3
+  expect menu.lines()[..19].any(line => line.contains("50"))
 }
 
 test "any keys work on a screen of any size" (columns: Side, rows: Side, choices: List<u8>) {
