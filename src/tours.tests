@@ -1,4 +1,5 @@
 import ./flight { Flight }
+import ./play { Play }
 
 // Puffs to the right and downward, fired at a tick.
 type Firing { tick: Int, x: Int, y: Int }
@@ -13,19 +14,25 @@ const records: List<(List<Firing>, Int)> = [
 
 fn at(tick: Int, x: Int, y: Int) -> Firing { Firing { tick, x, y } }
 
+// A player can only fire between beats, so this flies in fast forward and not tick by tick.
 fn fly(tour: Tour, plan: [Firing]) -> Flight {
-  var flight = Flight.new(tour)
+  var current = Play.new(tour)
+  current.is_fast = true
   for firing in plan {
-    flight.advance(firing.tick - flight.tick)
+    while current.flight.tick < firing.tick and not current.flight.is_over() { current.run_beat() }
     for _ in 0..firing.x.abs() {
-      flight.fire(if firing.x < 0 { :left } else { :right })
+      current.fire(if firing.x < 0 { :left } else { :right })
     }
 
     for _ in 0..firing.y.abs() {
-      flight.fire(if firing.y < 0 { :up } else { :down })
+      current.fire(if firing.y < 0 { :up } else { :down })
     }
+
+    expect current.flight.tick == firing.tick
+    expect current.flight.burn.x == firing.x and current.flight.burn.y == firing.y
   }
 
+  var flight = current.flight
   flight.coast_to_end()
   flight
 }
@@ -40,6 +47,33 @@ test "no medal is won by doing nothing, or by a comet that stays whole" {
   tour = all[each(0..all.size)]
   expect tour.targets.won(fly(tour, []).score()) is none
   expect tour.targets.won(tour.rings.sum(ring => ring.prize)) is none
+}
+
+type TourIndex = Int where 0 <= it < all.size
+type Puffs = Int where -20 <= it <= 20
+type Burn { wait: u8, x: Puffs, y: Puffs }
+
+// The proof that a tour ends doesn't rule out a panic, as at a tide that isn't a number.
+test "a real tour reaches its end with no panic, whatever is fired" (
+  index: TourIndex,
+  burns: List<Burn>,
+) {
+  var flight = Flight.new(all[index])
+  for burn in burns {
+    for _ in 0..burn.x.abs() {
+      flight.fire(if burn.x < 0 { :left } else { :right })
+    }
+
+    for _ in 0..burn.y.abs() {
+      flight.fire(if burn.y < 0 { :up } else { :down })
+    }
+
+    flight.advance(burn.wait)
+  }
+
+  flight.coast_to_end()
+  expect flight.scorecard().sum(entry => flight.bodies[entry].score(flight.tour.rings))
+    == flight.score()
 }
 
 // Splitting moves a piece by up to its parent's radius, and that hop scores nothing. So nothing may
