@@ -53,6 +53,10 @@ pub type Flight {
   }
 
 pub fn Flight.new(take tour: Tour) -> Flight {
+  claim identical(result.tour, old tour) and result.tick == 0
+  claim result.puffs_spent == 0 and result.burn == Burn {}
+  claim every ring: Int { count_scorers(result.bodies, ring) == 0 }
+
   var bodies: List<Body> = [Body.comet(tour.mass, tour.start)]
   break_up(edit bodies, tour.planets)
   Flight { tour, bodies }
