@@ -18,7 +18,7 @@ test "time slows just while the leader's tide is 45 or more" {
   for puffs in [0, 3] {
     var current = Play.new(sample_tour())
     for _ in 0..puffs { current.fire(:up) }
-    while current.flight.tick < 7 * space.ticks_per_day {
+    while current.flight.tick < 9 * space.ticks_per_day {
       before = copy current.flight
       leader = before.bodies.first_where(each => each.is_flying()) else panic("nothing crashes")
       tide = leader.tide(before.tour.planets)
