@@ -24,14 +24,25 @@ The results have a picture of every trail, and a tile for each fragment, with a 
 For a first flight, press Enter, then Up 16 times, Right 3 times and Space. That makes 24 pieces and scores 1140, which is silver.
 
 ## What's proved
+These hold for any tour and any keys.
+
 - No mass appears or vanishes. A body's pieces have whole-number masses that add up to its own.
 - A body splits only when its tide is over its strength, and nothing is left flying in a tide that's over its strength. One of mass 1 never splits.
-- No body scores twice at a ring. A move scores at just the rings that it's found to cross, and the scorecard lists each body that has scored, once.
-- A burn changes no body but the leader, and never takes more puffs than are left.
-- The stored forecast is always worked out from the flight as it is now.
+- In each tick, every flying body moves, and gets the prize of each ring that its move is found to cross. One that has crashed or split stays as it was.
+- Nothing gets a prize in any other way, so a new piece starts with none. No body scores twice at a ring, and a prize is kept through any split, burn or crash.
+- The puffs that are paid for are the ones that push the leader, once. They push no other body, and there are never more than the tour allows.
+- The forecast is the flight 12 days on, or at its end if that's sooner. If the jets are left alone, the flight comes to exactly that, at any pace or by coasting to the end.
+- Every tour ends. Each beat moves time on, time never passes the last day, and neither a tick nor coasting to the end can go on forever.
+- The scorecard lists each body that has scored, once, and its entries add up to the score. So does each ring's prize times the number of bodies that scored there.
+
+The proofs stop at the physics and at the screen. They use the game's own functions for a move, a tide, a strength, a crash and a crossing, so a mistake in one of those would leave them true. They also don't rule out a panic.
+
+## What's checked as it runs
+A tide that isn't a finite number, an overflow or an index that's out of range causes a panic, and not a wrong answer. Random flights on the four tours are tested to cause none.
 
 ## What's only tested
-- Gravity, the size of a tide, crashes, and finding whether a move crosses a ring.
-- That a puff pushes the leader the right way, that the forecast comes true, and that a tour ends.
-- Adding up the score, and all that's on the screen, including the tides and strengths.
-- That gold can be won on every tour, and that coasting wins no medal.
+- Gravity, the sizes of a tide and a strength, touching a planet, and finding whether a move crosses a ring.
+- Where a split puts the pieces, their order in the string, and that no ring is near enough to a planet for a split to put a piece beyond it.
+- Which way each key pushes, how hard a puff is, and when time slows.
+- All that's on the screen. Each number on the flight screen is compared with one worked out from the rules, the final sum with the tiles, and the forecast's dots and marks with where the bodies then go.
+- That gold can be won on every tour, that coasting wins no medal, and that each tour keeps its best score.
