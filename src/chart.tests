@@ -1,4 +1,4 @@
-import ./samples { dive, sample_tour }
+import ./samples { dive, opening, sample_tour }
 import ./space { Motion }
 import ./tour { Tour }
 
@@ -182,4 +182,15 @@ test "the final picture has every body's trail, and the chosen one's is white" {
   white = cells_in(marked, palette.color(palette.ice))
   expect own.all(cell => is_near_any(cell, white, 4))
   expect white.all(cell => is_near_any(cell, own + chosen.trail[..11].map(cell_of), 1))
+}
+
+test "a piece's trail doesn't go through a ring that only its parent crossed" {
+  var flight = opening("Three Sisters", 3, -20)
+  flight.coast_to_end()
+  (comet, piece) = (flight.bodies[0], flight.bodies[1])
+  expect not comet.scored.is_empty() and piece.scored.is_empty()
+
+  for at in 1..piece.trail.size {
+    expect not flight.tour.rings.any(ring => ring.is_crossed(piece.trail[at - 1], piece.trail[at]))
+  }
 }

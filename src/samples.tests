@@ -1,8 +1,9 @@
-// A small tour for tests, which stays the same when the real ones are tuned.
+// Flights for tests to share. The sample tour stays the same when the real ones are tuned.
 import vectors { vec2 }
 import ./flight { Flight }
 import ./space { Motion, Planet, Ring }
 import ./tour { Targets, Tour }
+import ./tours
 
 // The comet falls from the right, and swings under the planet and through ring 1, then ring 2. Left
 // alone, it just misses being split, and each puff upward takes it closer.
@@ -27,5 +28,24 @@ pub fn dive(puffs: Int, days: Int) -> Flight {
   var flight = Flight.new(sample_tour())
   for _ in 0..puffs { flight.fire(:up) }
   flight.advance(days * space.ticks_per_day)
+  flight
+}
+
+// Fires puffs to the right and downward, or the other way for a number below 0.
+fn burn(edit flight: Flight, x: Int, y: Int) {
+  for _ in 0..x.abs() {
+    flight.fire(if x < 0 { :left } else { :right })
+  }
+
+  for _ in 0..y.abs() {
+    flight.fire(if y < 0 { :up } else { :down })
+  }
+}
+
+// Starts the real tour that has this title, with these puffs fired.
+pub fn opening(title: Str, x: Int, y: Int) -> Flight {
+  tour = tours.all.first_where(each => each.title == title) else panic("there's such a tour")
+  var flight = Flight.new(tour)
+  burn(edit flight, x, y)
   flight
 }
