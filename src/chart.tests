@@ -1,4 +1,4 @@
-import ./samples { dive, opening, sample_tour }
+import ./samples { Plan, dive, opening, sample_tour }
 import ./space { Motion }
 import ./tour { Tour }
 
@@ -174,14 +174,13 @@ test "the final picture has every body's trail, and the chosen one's is white" {
   shown = drawn((edit frame) => draw_trails(edit frame, flight, none))
   expect flown.all(cell => is_near_any(cell, shown.keys(), 1))
 
-  // A piece's trail starts with its parent's tail.
   at = flight.bodies.find_last_where(each => each.is_flying()) else panic("some pieces survive")
   chosen = flight.bodies[at]
   own = cells_flown(edit again, flight.tick, each => each.name() == chosen.name())
   marked = drawn((edit frame) => draw_trails(edit frame, flight, at))
   white = cells_in(marked, palette.color(palette.ice))
   expect own.all(cell => is_near_any(cell, white, 4))
-  expect white.all(cell => is_near_any(cell, own + chosen.trail[..11].map(cell_of), 1))
+  expect white.all(cell => is_near_any(cell, own, 1))
 }
 
 test "a piece's trail doesn't go through a ring that only its parent crossed" {
@@ -193,4 +192,25 @@ test "a piece's trail doesn't go through a ring that only its parent crossed" {
   for at in 1..piece.trail.size {
     expect not flight.tour.rings.any(ring => ring.is_crossed(piece.trail[at - 1], piece.trail[at]))
   }
+}
+
+test "on any flight, the white trail is only where the chosen body has been" (
+  plan: Plan,
+  pick: u8,
+) {
+  ended = plan.fly(_ => {})
+  at = pick % ended.bodies.size
+  name = ended.bodies[at].name()
+  zoom = zoom_to_fit(ended)
+
+  var visited = Set<Cell>()
+  _ = plan.fly(flight => {
+    if flight.bodies.first_where(each => each.name() == name) is some(chosen) {
+      visited.add(cell_of(chosen.motion.position * zoom))
+    }
+  })
+
+  own = visited.keys()
+  shown = drawn((edit frame) => draw_trails(edit frame, ended, at))
+  expect cells_in(shown, palette.color(palette.ice)).all(cell => is_near_any(cell, own, 1))
 }

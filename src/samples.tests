@@ -32,7 +32,7 @@ pub fn dive(puffs: Int, days: Int) -> Flight {
 }
 
 // Fires puffs to the right and downward, or the other way for a number below 0.
-fn burn(edit flight: Flight, x: Int, y: Int) {
+fn fire_puffs(edit flight: Flight, x: Int, y: Int) {
   for _ in 0..x.abs() {
     flight.fire(if x < 0 { :left } else { :right })
   }
@@ -46,6 +46,33 @@ fn burn(edit flight: Flight, x: Int, y: Int) {
 pub fn opening(title: Str, x: Int, y: Int) -> Flight {
   tour = tours.all.first_where(each => each.title == title) else panic("there's such a tour")
   var flight = Flight.new(tour)
-  burn(edit flight, x, y)
+  fire_puffs(edit flight, x, y)
   flight
+}
+
+type TourIndex = Int where 0 <= it < tours.all.size
+type Puffs = Int where -20 <= it <= 20
+type Burn { x: Puffs, y: Puffs, wait: u8 }
+
+// A flight on a real tour, for a test to generate.
+pub type Plan { tour: TourIndex, burns: List<Burn> }
+
+// Flies to the end of the tour, and looks at the flight after each tick.
+pub fn Plan.fly(self, look: fn(Flight)) -> Flight {
+  var flight = Flight.new(tours.all[@tour])
+  for burn in @burns {
+    fire_puffs(edit flight, burn.x, burn.y)
+    coast(edit flight, burn.wait, look)
+  }
+
+  coast(edit flight, flight.tour.days * space.ticks_per_day, look)
+  flight
+}
+
+fn coast(edit flight: Flight, ticks: Int, look: fn(Flight)) {
+  for _ in 0..ticks {
+    if flight.is_over() { return }
+    flight.advance(1)
+    look(flight)
+  }
 }
