@@ -12,7 +12,7 @@ const grain_radius = 0.05
 // The least distance between two points of a trail.
 const trail_spacing = 1.0
 
-// How many points of its trail a flying body shows. A new piece starts with its parent's.
+// How many points there are in the tail behind a flying body.
 const tail_length = 10
 
 pub type Body {
@@ -26,8 +26,11 @@ pub type Body {
   pub readonly fate: Fate = :flying,
   // The rings that it has scored at, by their positions in the tour's list.
   pub readonly scored: List<Size> = [],
-  // Where it has been, up to a little short of where it is.
+  // Where it has been, from where it began up to a little short of where it is.
   pub readonly trail: List<Vector>,
+  // The last points before the split that made it, which fill out its tail while its trail is
+  // short.
+  lead_in: List<Vector> = [],
 }
   // No body scores twice at one ring.
   claim every ring in @scored { @scored.count(each => each == ring) == 1 }
@@ -47,8 +50,13 @@ pub fn Body.comes_from(self, ancestor: Body) -> Bool { @lineage.starts_with(ance
 
 pub fn Body.is_flying(self) -> Bool { @fate is :flying }
 
-// Returns the end of its trail, up to where it is.
-pub fn Body.tail(self) -> List<Vector> { @trail.last_items(tail_length) + [@motion.position] }
+// Returns the way that its ice has lately come, up to where it is.
+pub fn Body.tail(self) -> List<Vector> { @recent_points() + [@motion.position] }
+
+fn Body.recent_points(self) -> List<Vector> {
+  own = @trail.last_items(tail_length)
+  @lead_in.last_items(tail_length - own.size) + own
+}
 
 fn radius(mass: Mass) -> F64 { grain_radius * F64(mass).cbrt() }
 
@@ -161,7 +169,8 @@ pub fn Body.split(edit self, planets: [Planet]) -> List<Body> {
     side = 2 * index / (masses.size - 1) - 1
     motion = Motion { ..@motion, position: @motion.position - reach * F64(side) }
     lineage = piece_lineage(@lineage, index)
-    pieces.push(Body { lineage, lag: @lag + side, mass, motion, trail: @tail() })
+    trail: List<Vector> = [motion.position]
+    pieces.push(Body { lineage, lag: @lag + side, mass, motion, trail, lead_in: @recent_points() })
   }
 
   pieces
