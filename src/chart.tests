@@ -214,3 +214,11 @@ test "on any flight, the white trail is only where the chosen body has been" (
   shown = drawn((edit frame) => draw_trails(edit frame, ended, at))
   expect cells_in(shown, palette.color(palette.ice)).all(cell => is_near_any(cell, own, 1))
 }
+
+test "the forecast marks a split that's beside a ring" {
+  flight = opening("Needle's Eye", 15, 6)
+  var forecast = copy flight, frame = Frame.new((80, 19))
+  forecast.advance(12 * space.ticks_per_day)
+  draw_flight(edit frame, flight, forecast, false)
+  expect forecast.bodies[0].fate is :split and frame.text().contains("*")
+}
