@@ -222,3 +222,27 @@ test "the forecast marks a split that's beside a ring" {
   draw_flight(edit frame, flight, forecast, false)
   expect forecast.bodies[0].fate is :split and frame.text().contains("*")
 }
+
+test "on any flight, only a body or a label can cover the mark of a coming split or crash" (
+  plan: Plan,
+) {
+  ended = plan.fly(_ => {})
+  _ = plan.fly(flight => {
+    if flight.tick % 60 != 0 or flight.is_over() { return }
+
+    // The end of the tour stands in for the forecast, so that there are as many marks as can be.
+    var frame = Frame.new((80, 19))
+    draw_flight(edit frame, flight, ended, false)
+    (sky, chart) = (frame.text(), Chart.new(frame, vec2(0.0, 0.0), 1.0))
+    for future in ended.bodies {
+      has_happened =
+        flight.bodies.any(each => each.name() == future.name() and not each.is_flying())
+      if future.is_flying() or has_happened { continue }
+
+      (column, row) = chart.to_cell(future.motion.position)
+      glyph = char_at(sky, column, row)
+      is_marked = glyph == '×' or (glyph == '*' and future.fate is :split)
+      expect is_marked or glyph is '@' | '•' | '●' | '0'..='9'
+    }
+  })
+}
