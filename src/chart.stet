@@ -50,6 +50,8 @@ pub fn draw_flight(edit frame: Frame, flight: Flight, forecast: Flight, is_close
   }
 
   chart.paint_layer(edit frame)
+  chart.draw_rings(edit frame, flight)
+  chart.mark_forecast(edit frame, flight, forecast)
   chart.draw_foreground(edit frame, flight)
   if flight.leader() is some(leader) { chart.mark_leader(edit frame, flight.bodies[leader]) }
 }
@@ -70,6 +72,7 @@ pub fn draw_trails(edit frame: Frame, flight: Flight, highlighted: Size?) {
   }
 
   chart.paint_layer(edit frame)
+  chart.draw_rings(edit frame, flight)
   chart.draw_foreground(edit frame, flight)
 }
 
@@ -105,36 +108,47 @@ fn Chart.draw_backdrop(edit self, edit frame: Frame, flight: Flight) {
   @paint_layer(edit frame)
 }
 
-fn Chart.draw_foreground(edit self, edit frame: Frame, flight: Flight) {
+fn Chart.draw_rings(edit self, edit frame: Frame, flight: Flight) {
   for ring in flight.tour.rings { @draw_ring(ring) }
   @paint_layer(edit frame)
+}
+
+fn Chart.draw_foreground(self, edit frame: Frame, flight: Flight) {
   for each in flight.bodies { @mark_body(edit frame, each) }
 
   // The labels go on top, since a bead over a digit would leave a wrong number.
   for index, ring in flight.tour.rings { @label_ring(edit frame, ring, flight.scorers(index)) }
 }
 
+// Returns whether a body of the forecast is still flying, or hasn't yet split off.
+fn is_to_come(future: Body, flight: Flight) -> Bool {
+  flight.bodies.all(each => each.is_flying() or each.name() != future.name())
+}
+
 // The paths that the jets can still change are the brightest, and go on top.
 fn Chart.draw_forecast(edit self, edit frame: Frame, flight: Flight, forecast: Flight) {
   leader = flight.bodies[flight.leader() else return]
-  var marks = List<Body>()
   for future in forecast.bodies.reversed() {
-    present = flight.bodies.first_where(each => each.name() == future.name())
-    if present is some(known) and not known.is_flying() { continue }
+    if not is_to_come(future, flight) { continue }
 
     brightness = if future.comes_from(leader) { 0.65 } else { 0.28 }
     color = palette.color(tint_of(future), brightness)
 
     // Rounding keeps the dots still as the body moves along them.
+    present = flight.bodies.first_where(each => each.name() == future.name())
     first = (present?.trail.size else 0).round_up(forecast_spacing)
     for at in first..future.trail.size by forecast_spacing {
       @sketch.dot(@to_dots(future.trail[at]), color)
     }
-
-    if not future.is_flying() { marks.push(future) }
   }
 
   @paint_layer(edit frame)
+}
+
+// Marks each split and crash that's still to come. Call it after all the dots are painted, or they
+// would cover the marks.
+fn Chart.mark_forecast(self, edit frame: Frame, flight: Flight, forecast: Flight) {
+  marks = forecast.bodies.filter(future => not future.is_flying() and is_to_come(future, flight))
   for marked in marks.sorted_by(each => each.fate is :crashed) {
     (glyph, tint) = if marked.fate is :split { ("*", palette.ice) } else { ("×", palette.danger) }
     @put(edit frame, marked.motion.position, glyph, palette.style(tint, 0.8))
