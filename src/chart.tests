@@ -246,3 +246,17 @@ test "on any flight, only a body or a label can cover the mark of a coming split
     }
   })
 }
+
+test "the final picture has room for the piece that ends farthest out" {
+  var flight = opening("Needle's Eye", -12, -19)
+  flight.coast_to_end()
+  zoom = zoom_to_fit(flight)
+  expect zoom > widest_zoom
+
+  shown = drawn((edit frame) => draw_trails(edit frame, flight, none))
+  for each in flight.bodies {
+    if each.is_flying() {
+      expect shown.get(cell_of(each.motion.position * zoom))?.0 is some('•' | '●')
+    }
+  }
+}
