@@ -260,3 +260,24 @@ test "the final picture has room for the piece that ends farthest out" {
     }
   }
 }
+
+test "on any flight, the final picture has everywhere that a body went, unless it strayed far" (
+  plan: Plan,
+) {
+  ended = plan.fly(_ => {})
+  zoom = zoom_to_fit(ended)
+
+  var visited = Set<Cell>()
+  _ = plan.fly(flight => {
+    for each in flight.bodies {
+      place = each.motion.position
+      if place.x.abs() < 114.0 and place.y.abs() < 58.0 { visited.add(cell_of(place * zoom)) }
+    }
+  })
+
+  shown = drawn((edit frame) => draw_trails(edit frame, ended, none)).keys()
+  for (column, row) in visited {
+    expect 0 <= column < full_size.0 and 0 <= row < full_size.1
+    expect is_near_any((column, row), shown, 1)
+  }
+}
