@@ -50,6 +50,9 @@ pub fn Body.comes_from(self, ancestor: Body) -> Bool { @lineage.starts_with(ance
 
 pub fn Body.is_flying(self) -> Bool { @fate is :flying }
 
+// Returns its whole trail, up to where it is.
+pub fn Body.path(self) -> List<Vector> { @trail + [@motion.position] }
+
 // Returns the way that its ice has lately come, up to where it is.
 pub fn Body.tail(self) -> List<Vector> { @recent_points() + [@motion.position] }
 

@@ -16,6 +16,9 @@ const close_up_zoom = 4.0
 // The final picture zooms out to fit the trails, but not so far that one stray shrinks the rest.
 const widest_zoom = 0.7
 
+// The room that it leaves around the trails, since a point on the very edge would be outside it.
+const margin = vec2(1.0, 1.0)
+
 const star_count = 60
 
 // A forecast is dotted, with one dot for this many points of a trail.
@@ -79,8 +82,8 @@ pub fn draw_trails(edit frame: Frame, flight: Flight, highlighted: Size?) {
 fn zoom_to_fit(flight: Flight) -> F64 {
   var reach = 1.0
   for each in flight.bodies {
-    for point in each.trail {
-      reach = max(reach, point.over(sky_size / 2.0).max_abs_component())
+    for point in each.path() {
+      reach = max(reach, point.over(sky_size / 2.0 - margin).max_abs_component())
     }
   }
 
@@ -219,7 +222,7 @@ fn Chart.draw_tail(edit self, flying: Body) {
 }
 
 fn Chart.draw_trail(edit self, traced: Body, color: Color) {
-  points = traced.trail + [traced.motion.position]
+  points = traced.path()
   for at in 1..points.size { @line(points[at - 1], points[at], color) }
 }
 

@@ -76,7 +76,7 @@ test "the final picture zooms out for trails that stray, up to a limit" {
     zoom_to_fit(Flight.new(Tour { ..sample_tour(), start }))
   })
 
-  expect zooms == [1.0, 0.8, 0.7]
+  expect zooms == [1.0, 1.0 / (100.0 / 79.0), 0.7]
 }
 
 // At this size the whole sky just fits, and a cell is 1 across and 2 down.
