@@ -34,6 +34,9 @@ pub type Play {
 
 fn look_ahead(flight: Flight) -> Flight {
   claim flight.leads_to(result)
+
+  // It looks just that far ahead, and stops short only at the end of the tour.
+  claim result.tick <= flight.tick + forecast_days * space.ticks_per_day
   claim result.tick == flight.tick + forecast_days * space.ticks_per_day or result.is_over()
 
   var future = flight
