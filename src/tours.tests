@@ -1,5 +1,6 @@
 import ./flight { Flight }
 import ./play { Play }
+import ./samples { Plan }
 
 // Puffs to the right and downward, fired at a tick.
 type Firing { tick: Int, x: Int, y: Int }
@@ -49,29 +50,10 @@ test "no medal is won by doing nothing, or by a comet that stays whole" {
   expect tour.targets.won(tour.rings.sum(ring => ring.prize)) is none
 }
 
-type TourIndex = Int where 0 <= it < all.size
-type Puffs = Int where -20 <= it <= 20
-type Burn { wait: u8, x: Puffs, y: Puffs }
-
 // The proof that a tour ends doesn't rule out a panic, as at a tide that isn't a number.
-test "a real tour reaches its end with no panic, whatever is fired" (
-  index: TourIndex,
-  burns: List<Burn>,
-) {
-  var flight = Flight.new(all[index])
-  for burn in burns {
-    for _ in 0..burn.x.abs() {
-      flight.fire(if burn.x < 0 { :left } else { :right })
-    }
-
-    for _ in 0..burn.y.abs() {
-      flight.fire(if burn.y < 0 { :up } else { :down })
-    }
-
-    flight.advance(burn.wait)
-  }
-
-  flight.coast_to_end()
+test "a real tour reaches its end with no panic, whatever is fired" (plan: Plan) {
+  flight = plan.fly(_ => {})
+  expect flight.is_over()
   expect flight.scorecard().sum(entry => flight.bodies[entry].score(flight.tour.rings))
     == flight.score()
 }
