@@ -35,14 +35,14 @@ These hold for any tour and any keys.
 - Every tour ends. Each beat moves time on, time never passes the last day, and neither a tick nor coasting to the end can go on forever.
 - The scorecard lists each body that has scored, once, and its entries add up to the score. So does each ring's prize times the number of bodies that scored there.
 
-The proofs stop at the physics and at the screen. They use the game's own functions for a move, a tide, a strength, a crash and a crossing, so a mistake in one of those would leave them true. They also don't rule out a panic.
+The proofs stop at the physics and at the screen. They use the game's own functions for a move, a tide, a strength, a crash and a crossing, and its own numbers, such as the 12 days, so a mistake in one of those would leave them true. They also don't rule out a panic.
 
 ## What's checked as it runs
 A tide that isn't a finite number, an overflow or an index that's out of range causes a panic, and not a wrong answer. Random flights on the four tours are tested to cause none.
 
 ## What's only tested
-- Gravity, the sizes of a tide and a strength, touching a planet, and finding whether a move crosses a ring.
+- Gravity, the sizes of a tide and a strength, hitting a planet, and finding whether a move crosses a ring.
 - Where a split puts the pieces, their order in the string, and that no ring is near enough to a planet for a split to put a piece beyond it.
 - Which way each key pushes, how hard a puff is, and when time slows.
-- All that's on the screen. Each number on the flight screen is compared with one worked out from the rules, the final sum with the tiles, and the forecast's dots and marks with where the bodies then go.
+- All that's on the screen. Each number on the flight screen is compared with one worked out from the rules, the final sum with the tiles, and the forecast's dots and marks with where the bodies then go. On random flights, the forecast's marks are checked to be in sight, and the final picture to have each trail where its body went.
 - That gold can be won on every tour, that coasting wins no medal, and that each tour keeps its best score.
