@@ -1,4 +1,4 @@
-import ./samples { Plan, dive, opening, sample_tour }
+import ./samples { Outing, dive, opening, sample_tour }
 import ./space { Motion }
 import ./tour { Tour }
 
@@ -195,16 +195,16 @@ test "a piece's trail doesn't go through a ring that only its parent crossed" {
 }
 
 test "on any flight, the white trail is only where the chosen body has been" (
-  plan: Plan,
+  outing: Outing,
   pick: u8,
 ) {
-  ended = plan.fly(_ => {})
+  ended = outing.fly(_ => {})
   at = pick % ended.bodies.size
   name = ended.bodies[at].name()
   zoom = zoom_to_fit(ended)
 
   var visited = Set<Cell>()
-  _ = plan.fly(flight => {
+  _ = outing.fly(flight => {
     if flight.bodies.first_where(each => each.name() == name) is some(chosen) {
       visited.add(cell_of(chosen.motion.position * zoom))
     }
@@ -224,10 +224,10 @@ test "the forecast marks a split that's beside a ring" {
 }
 
 test "on any flight, only a body or a label can cover the mark of a coming split or crash" (
-  plan: Plan,
+  outing: Outing,
 ) {
-  ended = plan.fly(_ => {})
-  _ = plan.fly(flight => {
+  ended = outing.fly(_ => {})
+  _ = outing.fly(flight => {
     if flight.tick % 60 != 0 or flight.is_over() { return }
 
     // The end of the tour stands in for the forecast, so that there are as many marks as can be.
@@ -262,13 +262,13 @@ test "the final picture has room for the piece that ends farthest out" {
 }
 
 test "on any flight, the final picture has everywhere that a body went, unless it strayed far" (
-  plan: Plan,
+  outing: Outing,
 ) {
-  ended = plan.fly(_ => {})
+  ended = outing.fly(_ => {})
   zoom = zoom_to_fit(ended)
 
   var visited = Set<Cell>()
-  _ = plan.fly(flight => {
+  _ = outing.fly(flight => {
     for each in flight.bodies {
       place = each.motion.position
       if place.x.abs() < 114.0 and place.y.abs() < 58.0 { visited.add(cell_of(place * zoom)) }

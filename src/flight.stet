@@ -1,9 +1,10 @@
-// One flight through a tour: the string of bodies, the jets and the clock. Nothing here is random,
-// so the same puffs at the same ticks always give the same flight.
+// One flight through a tour: the string of bodies, the plan and the clock. Nothing here is random,
+// so the same plan always gives the same flight.
 part flight_terms
 
 import vectors { vec2 }
 import ./body { Body }
+import ./plan { Burn, Plan }
 import ./space { Motion, Planet, Ring }
 import ./tour { Tour }
 
@@ -18,19 +19,14 @@ pub table Direction | x: Int | y: Int {
   down              | 0      | 1
 }
 
-// The puffs since the last tick, added up, so that one can be taken back by its opposite.
-pub data Burn { x: Int = 0, y: Int = 0 }
-
-fn Burn.puffs(self) -> Int { @x.abs() + @y.abs() }
-
 pub type Flight {
   pub readonly tour: Tour,
   // Every body that there has been, in the order of the string. One that has split is followed by
   // its pieces.
   pub readonly bodies: List<Body>,
   pub readonly tick: Int = 0,
-  pub readonly burn: Burn = Burn {},
-  puffs_spent: Int = 0,
+  // The burns before `tick` have fired, and the rest are still to come.
+  pub readonly plan: Plan,
 }
   // No ice appears or vanishes.
   claim total_mass(@bodies) == @tour.mass
@@ -38,8 +34,8 @@ pub type Flight {
   // Nothing that's flying is under more tide than it can stand.
   claim every each in @bodies { not each.must_split(@tour.planets) }
 
-  // The jets never fire more often than the tour allows.
-  claim 0 <= @puffs_spent and @puffs_spent + @burn.puffs() <= @tour.puffs
+  // The plan never has more puffs than the tour allows, or a burn outside its days.
+  claim @plan.is_allowed_on(@tour)
 
   // It never runs past the tour's last day.
   claim 0 <= @tick <= @tour.days * space.ticks_per_day
@@ -47,19 +43,22 @@ pub type Flight {
   // A prize, once won, is kept.
   claim every method { keeps_prizes(old @bodies, @bodies) }
 
-  // The tour stays the same, time never goes back, and a puff that has pushed is never refunded.
+  // The tour stays the same, time never goes back, and a burn that has fired never changes.
   claim every method {
-    identical(@tour, old @tour) and @tick >= old @tick and @puffs_spent >= old @puffs_spent
+    identical(@tour, old @tour)
+      and @tick >= old @tick
+      and every past in 0..old @tick { @plan.burn_at(past) == (old @plan).burn_at(past) }
   }
 
-pub fn Flight.new(take tour: Tour) -> Flight {
+pub fn Flight.new(take tour: Tour, take plan: Plan = Plan.new()) -> Flight {
+  require plan.is_allowed_on(tour)
   claim identical(result.tour, old tour) and result.tick == 0
-  claim result.puffs_spent == 0 and result.burn == Burn {}
+  claim identical(result.plan, old plan)
   claim every ring: Int { count_scorers(result.bodies, ring) == 0 }
 
   var bodies: List<Body> = [Body.comet(tour.mass, tour.start)]
   break_up(edit bodies, tour.planets)
-  Flight { tour, bodies }
+  Flight { tour, bodies, plan }
 }
 
 fn find_leader(bodies: [Body]) -> Size? { bodies.find_where(each => each.is_flying()) }
@@ -74,10 +73,14 @@ pub fn Flight.leader(self) -> Size? {
   find_leader(@bodies)
 }
 
-pub fn Flight.puffs_left(self) -> Int {
-  claim result == @tour.puffs - @puffs_spent - @burn.x.abs() - @burn.y.abs() and result >= 0
+// Returns the burn at the present moment, which the next tick fires.
+pub fn Flight.burn(self) -> Burn { @plan.burn_at(@tick) }
 
-  @tour.puffs - @puffs_spent - @burn.puffs()
+// Returns the puffs that no burn uses, past or future.
+pub fn Flight.puffs_left(self) -> Int {
+  claim result == @tour.puffs - @plan.puffs() and result >= 0
+
+  @tour.puffs - @plan.puffs()
 }
 
 pub fn Flight.flying_count(self) -> Int { @bodies.count(each => each.is_flying()) }
@@ -132,22 +135,26 @@ pub fn Flight.is_over(self) -> Bool {
   claim result
     == (@tick == @tour.days * space.ticks_per_day or every each in @bodies { not each.is_flying() })
 
-  @tick >= @tour.days * space.ticks_per_day or @leader() is none
+  @tick >= @tour.last_tick() or @leader() is none
 }
 
-// Adds a puff to the burn that the next tick applies, if there's one left to fire.
+// Adds a puff to the present burn, if there's one left to fire.
 pub fn Flight.fire(edit self, direction: Direction) {
-  claim identical(self, Flight { ..old self, burn: @burn })
+  claim identical(self, Flight { ..old self, plan: @plan })
+  claim every other: Int {
+    if other != @tick { @plan.burn_at(other) == (old @plan).burn_at(other) }
+  }
+
   claim if old @puffs_left() > 0 and not old @is_over() {
-    @burn.x == old @burn.x + direction.x and @burn.y == old @burn.y + direction.y
+    @burn().x == old @burn().x + direction.x and @burn().y == old @burn().y + direction.y
   }
 
   // It adds that puff or nothing.
-  claim @burn == old @burn
-    or (@burn.x == old @burn.x + direction.x and @burn.y == old @burn.y + direction.y)
+  claim @burn() == old @burn()
+    or (@burn().x == old @burn().x + direction.x and @burn().y == old @burn().y + direction.y)
 
-  burn = Burn { x: @burn.x + direction.x, y: @burn.y + direction.y }
-  if not @is_over() and @puffs_spent + burn.puffs() <= @tour.puffs { @burn = burn }
+  burn = Burn { x: @burn().x + direction.x, y: @burn().y + direction.y }
+  if not @is_over() and burn.puffs() - @burn().puffs() <= @puffs_left() { @plan.set(@tick, burn) }
 }
 
 // Moves on by this many ticks, or to the end of the tour if that comes first.
@@ -180,37 +187,33 @@ fn Flight.step(edit self) {
   proved require not @is_over()
   claim @tick == old @tick + 1
 
-  // The puffs that are paid for are those that push the leader below, and they push it just once.
-  claim @puffs_spent == old @puffs_spent + old @burn.x.abs() + old @burn.y.abs()
-    and @burn == Burn {}
+  // The burn that pushes the leader below stays paid for. Its tick is now past, so it fires once.
+  claim identical(@plan, old @plan)
 
   // Every flying body moves and gets its prizes, and every other stays as it was.
   claim every at, before in old @bodies {
     any after in @bodies {
-      is_next(after, before, steered_motion(old @bodies, at, old @burn), @tour)
+      is_next(after, before, steered_motion(old @bodies, at, old @burn()), @tour)
     }
   }
 
   // Nothing else gets a prize, so a new piece has none.
   claim every ring in 0..@tour.rings.size {
     count_scorers(@bodies, ring) == range_list(0, old @bodies.size)
-      .count(at => has_prize_next(old @bodies, at, old @burn, @tour, ring))
+      .count(at => has_prize_next(old @bodies, at, old @burn(), @tour, ring))
   }
 
-  steer(edit @bodies, @burn)
-  @puffs_spent += @burn.puffs()
-  @burn = Burn {}
-
+  steer(edit @bodies, @burn())
   fly_all(edit @bodies, @tour)
   prove every ring in 0..@tour.rings.size {
     every at, each in @bodies {
-      each.has_scored(ring) == has_prize_next(old @bodies, at, old @burn, @tour, ring)
+      each.has_scored(ring) == has_prize_next(old @bodies, at, old @burn(), @tour, ring)
     }
   }
 
   prove every ring in 0..@tour.rings.size {
     count_scorers(@bodies, ring) == range_list(0, old @bodies.size)
-      .count(at => has_prize_next(old @bodies, at, old @burn, @tour, ring))
+      .count(at => has_prize_next(old @bodies, at, old @burn(), @tour, ring))
   }
 
   break_up(edit @bodies, @tour.planets)

@@ -92,7 +92,7 @@ test "the next piece takes over when the leader crashes" {
 test "a puff can be taken back until time moves on" {
   var flight = Flight.new(sample_tour())
   flight.fire_many(:up, 99)
-  expect flight.puffs_left() == 0 and flight.burn == Burn { y: -30 }
+  expect flight.puffs_left() == 0 and flight.burn() == Burn { y: -30 }
   flight.fire_many(:down, 30)
   expect flight == Flight.new(sample_tour())
 
@@ -100,6 +100,36 @@ test "a puff can be taken back until time moves on" {
   flight.advance(1)
   flight.fire(:down)
   expect flight.puffs_left() == 28
+}
+
+test "a flight keeps each burn with its moment, but not one that comes to nothing" {
+  var flight = dive(3, days: 1)
+  flight.fire(:left)
+  flight.fire(:right)
+  flight.advance(7)
+  flight.fire_many(:right, 2)
+  flight.coast_to_end()
+  expect flight.plan.burns == Map.of_pairs([(0, Burn { y: -3 }), (day + 7, Burn { x: 2 })])
+}
+
+test "the puffs of a later burn can't be used now" {
+  var planned = dive(0, days: 1)
+  planned.fire_many(:left, 28)
+
+  var flight = Flight.new(planned.tour, planned.plan)
+  flight.fire_many(:up, 5)
+  expect flight.burn() == Burn { y: -2 } and flight.puffs_left() == 0
+  flight.fire(:down)
+  expect flight.burn() == Burn { y: -1 } and flight.puffs_left() == 1
+}
+
+test "a flight's plan flies it again" (brake: Puffs, moves: List<Move>) {
+  var flight = dive(brake, days: 3)
+  for move in moves.first_items(20) { flight.make(move) }
+
+  var again = Flight.new(flight.tour, flight.plan)
+  again.advance(flight.tick)
+  expect again == flight
 }
 
 test "a comet that starts too near a planet is split at once" {

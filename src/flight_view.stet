@@ -3,9 +3,10 @@ import extra/term_ui as ui
 import extra/tui { Key, Run }
 import ./body { Mass }
 import ./chart
-import ./flight { Burn, Direction, Flight }
+import ./flight { Direction, Flight }
 import ./lines { bright, faint, plain }
 import ./palette
+import ./plan { Burn }
 import ./play { Play }
 import ./space
 
@@ -63,7 +64,7 @@ fn heading(current: Play) -> List<Run> {
     bright("{shown.score()}", palette.ring),
     faint("   Jets "),
     plain("{shown.puffs_left()}"),
-    bright(burn_text(shown.burn)),
+    bright(burn_text(shown.burn())),
     bright(if current.is_paused { "   PAUSED" } else { "" }),
     bright(if current.is_fast { "   FAST" } else { "" }),
   ]

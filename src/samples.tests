@@ -55,10 +55,10 @@ type Puffs = Int where -20 <= it <= 20
 type Burn { x: Puffs, y: Puffs, wait: u8 }
 
 // A flight on a real tour, for a test to generate.
-pub type Plan { tour: TourIndex, burns: List<Burn> }
+pub type Outing { tour: TourIndex, burns: List<Burn> }
 
 // Flies to the end of the tour, and looks at the flight after each tick.
-pub fn Plan.fly(self, look: fn(Flight)) -> Flight {
+pub fn Outing.fly(self, look: fn(Flight)) -> Flight {
   var flight = Flight.new(tours.all[@tour])
   for burn in @burns {
     fire_puffs(edit flight, burn.x, burn.y)

@@ -39,6 +39,9 @@ pub data Tour {
   targets: Targets,
 }
 
+// Returns the tick at which its days run out.
+pub fn Tour.last_tick(self) -> Int { @days * space.ticks_per_day }
+
 test "a score that equals a target wins that medal" {
   targets = Targets { bronze: 10, silver: 20, gold: 30 }
   expect targets.won(9) is none and targets.next(9) == :bronze

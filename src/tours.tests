@@ -1,6 +1,6 @@
 import ./flight { Flight }
 import ./play { Play }
-import ./samples { Plan }
+import ./samples { Outing }
 
 // Puffs to the right and downward, fired at a tick.
 type Firing { tick: Int, x: Int, y: Int }
@@ -30,7 +30,7 @@ fn fly(tour: Tour, plan: [Firing]) -> Flight {
     }
 
     expect current.flight.tick == firing.tick
-    expect current.flight.burn.x == firing.x and current.flight.burn.y == firing.y
+    expect current.flight.burn().x == firing.x and current.flight.burn().y == firing.y
   }
 
   var flight = current.flight
@@ -51,8 +51,8 @@ test "no medal is won by doing nothing, or by a comet that stays whole" {
 }
 
 // The proof that a tour ends doesn't rule out a panic, as at a tide that isn't a number.
-test "a real tour reaches its end with no panic, whatever is fired" (plan: Plan) {
-  flight = plan.fly(_ => {})
+test "a real tour reaches its end with no panic, whatever is fired" (outing: Outing) {
+  flight = outing.fly(_ => {})
   expect flight.is_over()
   expect flight.scorecard().sum(entry => flight.bodies[entry].score(flight.tour.rings))
     == flight.score()

@@ -1,0 +1,30 @@
+// The burns of one flight, each at its exact moment.
+import ./tour { Tour }
+
+// The puffs at one moment, added up, so that one can be taken back by its opposite.
+pub data Burn { x: Int = 0, y: Int = 0 }
+
+pub fn Burn.puffs(self) -> Int { @x.abs() + @y.abs() }
+
+// Each burn is kept under its tick.
+pub type Plan { pub readonly burns: Map<Int, Burn> = Map() }
+  // A burn that comes to nothing leaves the plan.
+  claim every _, burn in @burns { burn != Burn {} }
+
+pub fn Plan.new() -> Plan { Plan {} }
+
+// At a tick that has no burn, this is one of no puffs.
+pub fn Plan.burn_at(self, tick: Int) -> Burn { @burns.get(tick) else Burn {} }
+
+// Returns the ticks that have a burn, in order.
+pub fn Plan.ticks(self) -> List<Int> { @burns.keys().sorted() }
+
+pub fn Plan.puffs(self) -> Int { @burns.values().sum(burn => burn.puffs()) }
+
+pub fn Plan.is_allowed_on(self, tour: Tour) -> Bool {
+  @puffs() <= tour.puffs and @burns.all((tick, _) => 0 <= tick < tour.last_tick())
+}
+
+pub fn Plan.set(edit self, tick: Int, burn: Burn) {
+  if burn == Burn {} { _ = @burns.swap_remove(tick) } else { @burns[tick] = burn }
+}
