@@ -1,6 +1,7 @@
 // The state of the whole game. This module knows nothing about how it's drawn.
 import ./flight { Flight }
 import ./play { Play }
+import ./timeline { Jump }
 import ./tours
 
 // `selected` is a position in the flight's scorecard.
@@ -18,10 +19,30 @@ pub type App {
 
 pub fn App.new() -> App { App {} }
 
-// Starts the chosen tour from its beginning.
-pub fn App.launch(edit self) { @stage = :playing(Play.new(tours.all[@chosen])) }
+// Starts the chosen tour from its beginning, with no plan.
+pub fn App.launch(edit self) { @stage = :playing(Play.new(Flight.new(tours.all[@chosen]))) }
 
-// Lets the string coast through any time that's left, and shows the results.
+// Goes back to day 0, and keeps the plan.
+pub fn App.retry(edit self) {
+  start = match @stage {
+    :menu => return
+    :playing(current) => current.flight.at(0)
+    :ended(results) => results.flight.at(0)
+  }
+
+  @stage = :playing(Play.new(start))
+}
+
+// Moves in time. From the results, the only way is back.
+pub fn App.jump(edit self, jump: Jump) {
+  if @stage is :ended(results) and jump is :previous(_) {
+    @stage = :playing(Play.new(results.flight))
+  }
+
+  if edit @stage is :playing(current) { current.jump(jump) }
+}
+
+// Flies the rest of the plan, and shows the results.
 pub fn App.finish(edit self) {
   claim terminates
   claim if old @stage is :playing(played) {

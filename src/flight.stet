@@ -157,6 +157,17 @@ pub fn Flight.fire(edit self, direction: Direction) {
   if not @is_over() and burn.puffs() - @burn().puffs() <= @puffs_left() { @plan.set(@tick, burn) }
 }
 
+// Drops the present burn and all later ones.
+pub fn Flight.drop_burns(edit self) { @plan.drop_from(@tick) }
+
+// Returns this flight as it is at another tick, or at its end if that comes first. Nothing is ever
+// undone: the way back is to fly the plan again from day 0.
+pub fn Flight.at(take self, tick: Size) -> Flight {
+  var moved = if tick < @tick { Flight.new(@tour, @plan) } else { self }
+  moved.advance(tick - moved.tick)
+  moved
+}
+
 // Moves on by this many ticks, or to the end of the tour if that comes first.
 pub fn Flight.advance(edit self, ticks: Size) {
   claim terminates

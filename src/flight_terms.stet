@@ -89,7 +89,7 @@ spec fn after_coasting(flight: Flight, ticks: Int) -> Flight? {
   after_tick(try after_coasting(flight, ticks - 1))
 }
 
-// Says that if the jets are left alone, this flight will be exactly `later` when that tick comes.
+// Says that if the plan is left alone, this flight will be exactly `later` when that tick comes.
 pub spec fn Flight.leads_to(self, later: Flight) -> Bool {
   @tick <= later.tick
     and after_coasting(self, later.tick - @tick) is some(reached)

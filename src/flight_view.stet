@@ -47,6 +47,7 @@ pub fn show(edit current: Play) {
     if ui.is_pressed(key) { current.fire(direction) }
   }
 
+  if ui.is_pressed(:char('x')) { current.drop_burns() }
   if ui.is_pressed(:char(' ')) { current.is_paused = not current.is_paused }
   if ui.is_pressed(:char('f')) { current.is_fast = not current.is_fast }
   if ui.is_pressed(:char('z')) { current.is_close_up = not current.is_close_up }

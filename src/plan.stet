@@ -19,6 +19,12 @@ pub fn Plan.burn_at(self, tick: Int) -> Burn { @burns.get(tick) else Burn {} }
 // Returns the ticks that have a burn, in order.
 pub fn Plan.ticks(self) -> List<Int> { @burns.keys().sorted() }
 
+// Returns the tick of the latest burn before `now`.
+pub fn Plan.tick_before(self, now: Int) -> Int? { @burns.keys().filter(tick => tick < now).max() }
+
+// Returns the tick of the earliest burn after `now`.
+pub fn Plan.tick_after(self, now: Int) -> Int? { @burns.keys().filter(tick => tick > now).min() }
+
 pub fn Plan.puffs(self) -> Int { @burns.values().sum(burn => burn.puffs()) }
 
 pub fn Plan.is_allowed_on(self, tour: Tour) -> Bool {
@@ -28,3 +34,5 @@ pub fn Plan.is_allowed_on(self, tour: Tour) -> Bool {
 pub fn Plan.set(edit self, tick: Int, burn: Burn) {
   if burn == Burn {} { _ = @burns.swap_remove(tick) } else { @burns[tick] = burn }
 }
+
+pub fn Plan.drop_from(edit self, first: Int) { @burns.retain((tick, _) => tick < first) }

@@ -1,7 +1,7 @@
 // A flight as the player sees it: paused or running, and at what pace.
 import ./flight { Direction, Flight }
 import ./space
-import ./tour { Tour }
+import ./timeline { Jump }
 
 // The real time between two frames.
 pub const beat = 33ms
@@ -20,7 +20,7 @@ pub const forecast_days = 12
 
 pub type Play {
   pub readonly flight: Flight,
-  // The flight as it will be if the jets aren't fired again.
+  // The flight as it will be if the plan is left alone.
   pub readonly forecast: Flight,
   pub is_paused: Bool = true,
   pub is_fast: Bool = false,
@@ -29,7 +29,7 @@ pub type Play {
   // The forecast is never out of date.
   claim identical(@forecast, look_ahead(@flight))
 
-  // It's what the flight will come to if the jets are left alone.
+  // It's what the flight will come to if the plan is left alone.
   claim @flight.leads_to(@forecast)
 
 fn look_ahead(flight: Flight) -> Flight {
@@ -44,10 +44,8 @@ fn look_ahead(flight: Flight) -> Flight {
   future
 }
 
-pub fn Play.new(take tour: Tour) -> Play {
-  flight = Flight.new(tour)
-  Play { forecast: look_ahead(flight), flight }
-}
+// Takes up a flight where it is, paused.
+pub fn Play.new(take flight: Flight) -> Play { Play { forecast: look_ahead(flight), flight } }
 
 fn Play.pace(self) -> Pace {
   if @is_fast { return :fast }
@@ -59,6 +57,17 @@ fn Play.pace(self) -> Pace {
 pub fn Play.fire(edit self, direction: Direction) {
   @flight.fire(direction)
   @forecast = look_ahead(@flight)
+}
+
+pub fn Play.drop_burns(edit self) {
+  @flight.drop_burns()
+  @forecast = look_ahead(@flight)
+}
+
+pub fn Play.jump(edit self, jump: Jump) {
+  @flight = @flight.at(jump.target(@flight.tick, @flight.plan))
+  @forecast = look_ahead(@flight)
+  @is_paused = true
 }
 
 pub fn Play.run_beat(edit self) {

@@ -1,7 +1,7 @@
-import ./samples { sample_tour }
+import ./samples { Outing, sample_tour }
 
 test "the forecast comes true" {
-  var current = Play.new(sample_tour())
+  var current = Play.new(Flight.new(sample_tour()))
   for _ in 0..each(0, 10, 19, 30) { current.fire(:up) }
   current.is_fast = true
   current.run_beat()
@@ -16,7 +16,7 @@ test "the forecast comes true" {
 test "time slows just while the leader's tide is 45 or more" {
   var tides = Set<Int>()
   for puffs in [0, 3] {
-    var current = Play.new(sample_tour())
+    var current = Play.new(Flight.new(sample_tour()))
     for _ in 0..puffs { current.fire(:up) }
     while current.flight.tick < 9 * space.ticks_per_day {
       before = copy current.flight
@@ -30,4 +30,36 @@ test "time slows just while the leader's tide is 45 or more" {
 
   // Between them, the two passes land on both sides of the limit.
   expect tides.has(44) and tides.has(45)
+}
+
+type Action = fire(Direction) | drop_burns | jump(Jump) | beat(is_fast: Bool)
+
+test "however the player goes back and forth, it's the flight that its plan gives in one go" (
+  outing: Outing,
+  start: u16,
+  actions: List<Action>,
+) {
+  set_time_limit(120s)
+  ended = outing.fly(_ => {})
+  var current = Play.new(ended.at(start % (ended.tick + 1)))
+  for action in actions.first_items(12) {
+    before = copy current.flight
+    match action {
+      :fire(direction) => current.fire(direction)
+      :drop_burns => current.drop_burns()
+      :jump(jump) => current.jump(jump)
+      :beat(is_fast) => {
+        current.is_fast = is_fast
+        current.run_beat()
+      }
+    }
+
+    plan = current.flight.plan
+    if action is :jump(_) | :beat(_) { expect plan == before.plan }
+    expect plan.burns.values().sum(burn => burn.x.abs() + burn.y.abs()) <= ended.tour.puffs
+  }
+
+  var straight = Flight.new(ended.tour, current.flight.plan)
+  straight.advance(current.flight.tick)
+  expect current.flight == straight
 }

@@ -17,7 +17,7 @@ fn at(tick: Int, x: Int, y: Int) -> Firing { Firing { tick, x, y } }
 
 // A player can only fire between beats, so this flies in fast forward and not tick by tick.
 fn fly(tour: Tour, plan: [Firing]) -> Flight {
-  var current = Play.new(tour)
+  var current = Play.new(Flight.new(tour))
   current.is_fast = true
   for firing in plan {
     while current.flight.tick < firing.tick and not current.flight.is_over() { current.run_beat() }

@@ -15,6 +15,15 @@ const opening_burns: List<Text> = [
   "a".repeat(10) + "sss",
 ]
 
+// The keys for First Skim's gold flight, which leave it at day 6.5.
+const gold_keys: Text =
+  up.repeat(14) + ">>>>>>" + right.repeat(7) + up.repeat(5) + "....." + left.repeat(3) + up
+
+// These plan a burn for day 12, and then one at day 0 that crashes everything during day 6.4.
+const doomed_keys: Text = ">".repeat(12) + right.repeat(4) + "r" + up.repeat(20)
+
+const gold_heading = "First Skim   Final score 1380 = 10×24 + 20×21 + 30×24"
+
 type Side = Int where 0 <= it <= 100
 
 type Game { app: App, session: ui.Session }
@@ -62,7 +71,7 @@ test "the arrows and WASD fire the jets, and an opposite puff takes one back" {
   expect game.press("waa").contains("Jets 30   PAUSED")
 }
 
-test "space starts and stops time, f speeds it up, and r starts again" {
+test "space starts and stops time, f speeds it up, and r starts again with the plan" {
   var game = flying()
   _ = game.press("w ")
   expect game.wait(20).contains("Day 0.5/27")
@@ -70,7 +79,7 @@ test "space starts and stops time, f speeds it up, and r starts again" {
   expect game.wait(5).contains("Day 1.0/27")
   _ = game.press(" ")
   expect game.wait(5).contains("Day 1.0/27   Score 0   Jets 29   PAUSED   FAST")
-  expect game.press("r") == flying().press("")
+  expect game.press("r") == flying().press("w")
 }
 
 test "the day is shown to the tenth, rounded down" {
@@ -213,9 +222,9 @@ test "the arrows pick a piece, and z gives the whole screen to the picture" {
 test "the results show the medal, and what the next one takes" {
   var game = flying()
   expect game.press("e").lines()[1] == "bronze at 300"
-  expect game.press("r" + "w".repeat(8) + "e").lines()[1] == "★ bronze  silver at 900"
-  expect game.press("r" + "w".repeat(16) + "ddde").lines()[1] == "★ silver  gold at 1200"
-  expect game.press("r" + "w".repeat(15) + "d".repeat(14) + "e").lines()[1] == "★ gold"
+  expect game.press("rx" + "w".repeat(8) + "e").lines()[1] == "★ bronze  silver at 900"
+  expect game.press("rx" + "w".repeat(16) + "ddde").lines()[1] == "★ silver  gold at 1200"
+  expect game.press("rx" + "w".repeat(15) + "d".repeat(14) + "e").lines()[1] == "★ gold"
 }
 
 test "the menu starts the chosen tour, and r retries that one" {
@@ -230,7 +239,7 @@ test "the menu keeps each tour's best finished score" {
   var game = flying()
   expect game.press("w".repeat(16) + "m").count("not flown") == 4
   _ = game.press("\r" + "w".repeat(16) + "ddde")
-  screen = game.press("re\x1b")
+  screen = game.press("rxe\x1b")
   expect screen.contains("First Skim        1 planet    best 1140   ★ silver  gold at 1200")
   expect screen.count("not flown") == 3
 }
@@ -246,6 +255,86 @@ test "each tour has its own best score, and the menu shows the chosen tour" {
   expect menu.contains("Three Sisters     3 planets   best {score} ")
   expect menu.count("not flown") == 3
   expect menu.lines()[..19].any(line => line.contains("50"))
+}
+
+test "burns can be made at exact moments, and e flies the rest of the plan" {
+  var game = flying()
+  screen = game.press(gold_keys)
+  expect screen.contains("Day 6.5/27   Score 30   Jets 0 ←3 ↑1") and screen.contains("Leader  A1 ")
+  expect game.press("e").starts_with(gold_heading)
+  expect game.press("re").starts_with(gold_heading)
+}
+
+test "r keeps the plan, which the forecast follows and which flies the same at any pace" {
+  set_time_limit(120s)
+  expect flying().press(up.repeat(14)).contains("21 pieces flying and +210 points")
+
+  var game = flying()
+  screen = game.press(gold_keys + "er")
+  expect screen.contains("Day 0.0/27   Score 0   Jets 0 ↑14   PAUSED")
+  expect screen.contains("24 pieces flying and +270 points")
+  expect game.press(up) == screen
+
+  _ = game.press(each(" ", "f "))
+  while game.app.stage is :playing(_) { _ = game.wait(20) }
+  expect game.press("").starts_with(gold_heading)
+}
+
+test "going back from the results undoes prizes and splits" {
+  var game = flying()
+  expect game.press(gold_keys + "e" + "<".repeat(18)).contains("Day 9.0/27   Score 270 ")
+  expect game.press("<").contains("Day 8.0/27   Score 30 ")
+  expect game.press(">").contains("Day 9.0/27   Score 270 ")
+  expect game.press("[") == flying().press(gold_keys)
+  screen = game.press("[")
+  expect screen.contains("Day 6.0/27") and screen.contains("Leader  Comet mass 24")
+}
+
+test "x drops the present burn and all later ones" {
+  var game = flying()
+  expect game.press(gold_keys + "[]x").contains("Day 6.5/27   Score 30   Jets 4   PAUSED")
+  expect game.press("e").contains("Final score 1330 = 10×23 + 20×19 + 30×24")
+  screen = game.press("rx")
+  expect screen.contains("Jets 30 ") and screen.contains("1 piece flying and +0 points")
+}
+
+test "a jump past a crash shows the results, and going back undoes the crash" {
+  var game = flying()
+  expect game.press(doomed_keys).contains("Jets 6 ↑20")
+  expect game.press("]").contains("Final score 30 =")
+  expect game.press(",").contains("Leader  A2b ") and game.tick() == 768
+  expect game.app.stage is :playing(current) and current.flight.flying_count() == 17
+  expect game.press("x").contains("Day 6.4/27   Score 30   Jets 10   PAUSED")
+}
+
+test "each time key pauses a flight that's between two tenths, even if it stays there" {
+  (key, tick) = each((",", 132), (".", 144), ("<", 120), (">", 240), ("[", 0), ("]", 135), ("r", 0))
+  var game = flying()
+  _ = game.press("> ")
+  _ = game.wait(5)
+  _ = game.press(key)
+  expect game.wait(2).contains("PAUSED") and game.tick() == tick
+}
+
+test "a burn made on the move can be found again, and taken back" {
+  var game = flying()
+  _ = game.press(" ")
+  _ = game.wait(5)
+  _ = game.press("w")
+  _ = game.wait(5)
+  expect game.press("[").contains("Jets 29 ↑1") and game.tick() == 15
+  expect game.press("sr]") == flying().press("")
+}
+
+test "time stops at day 0, and at the results" {
+  var game = flying()
+  expect game.press(",<[") == flying().press("")
+  ended = game.press("w" + ">".repeat(26) + each(">", ".........."))
+  expect ended == flying().press("we") and game.press(".>]x") == ended
+}
+
+test "Enter in the menu starts with no plan" {
+  expect flying().press(gold_keys + "em\r") == flying().press("")
 }
 
 test "any keys work on a screen of any size" (columns: Side, rows: Side, choices: List<u8>) {
