@@ -148,13 +148,21 @@ fn Chart.draw_forecast(edit self, edit frame: Frame, flight: Flight, forecast: F
   @paint_layer(edit frame)
 }
 
-// Marks each split and crash that's still to come. Call it after all the dots are painted, or they
-// would cover the marks.
+// Marks each split, crash and burn that's still to come. Call it after all the dots are painted, or
+// they would cover the marks.
 fn Chart.mark_forecast(self, edit frame: Frame, flight: Flight, forecast: Flight) {
   marks = forecast.bodies.filter(future => not future.is_flying() and is_to_come(future, flight))
   for marked in marks.sorted_by(each => each.fate is :crashed) {
     (glyph, tint) = if marked.fate is :split { ("*", palette.ice) } else { ("×", palette.danger) }
     @put(edit frame, marked.motion.position, glyph, palette.style(tint, 0.8))
+  }
+
+  // The best burns are often in a close pass, so a burn's mark steps aside for a split's.
+  taken = marks.map(marked => @to_cell(marked.motion.position))
+  for site in forecast.burn_sites_since(flight) {
+    var (column, row) = @to_cell(site)
+    while taken.has((column, row)) { column -= 1 }
+    frame.put(column, row, "◆", palette.style(palette.jets))
   }
 }
 

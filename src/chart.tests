@@ -281,3 +281,30 @@ test "on any flight, the final picture has everywhere that a body went, unless i
     expect is_near_any((column, row), shown, 1)
   }
 }
+
+// Returns the cells that have this mark, with a forecast of 12 days.
+fn marked_cells(flight: Flight, mark: Char) -> List<Cell> {
+  forecast = flight.at(flight.tick + 12 * space.ticks_per_day)
+  shown = drawn((edit frame) => draw_flight(edit frame, flight, forecast, false))
+  shown.keys().filter(cell => shown[cell].0 == mark)
+}
+
+test "a burn is marked where the leader will be, from 12 days before it until it has fired" {
+  var flight = dive(3, days: 13)
+  site = cell_of(flight.bodies[1].motion.position)
+  flight.fire(:left)
+
+  day = space.ticks_per_day
+  for tick in [day, 12 * day] { expect marked_cells(flight.at(tick), '◆') == [site] }
+  for tick in [day - 1, 14 * day] { expect marked_cells(flight.at(tick), '◆').is_empty() }
+}
+
+test "a burn at a split hides neither mark" {
+  var flight = dive(3, days: 6)
+  while flight.bodies.size == 1 { flight.advance(1) }
+  flight.fire(:left)
+
+  (column, row) = cell_of(flight.bodies[0].motion.position)
+  expect marked_cells(flight.at(0), '*') == [(column, row)]
+  expect marked_cells(flight.at(0), '◆') == [(column - 1, row)]
+}

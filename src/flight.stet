@@ -5,7 +5,7 @@ part flight_terms
 import vectors { vec2 }
 import ./body { Body }
 import ./plan { Burn, Plan }
-import ./space { Motion, Planet, Ring }
+import ./space { Motion, Planet, Ring, Vector }
 import ./tour { Tour }
 
 // The change in velocity from one puff.
@@ -27,6 +27,8 @@ pub type Flight {
   pub readonly tick: Int = 0,
   // The burns before `tick` have fired, and the rest are still to come.
   pub readonly plan: Plan,
+  // Where the leader was at each burn that has fired, in order.
+  burn_sites: List<Vector> = [],
 }
   // No ice appears or vanishes.
   claim total_mass(@bodies) == @tour.mass
@@ -75,6 +77,19 @@ pub fn Flight.leader(self) -> Size? {
 
 // Returns the burn at the present moment, which the next tick fires.
 pub fn Flight.burn(self) -> Burn { @plan.burn_at(@tick) }
+
+// Returns where the present burn fires, if there is one.
+fn Flight.burn_site(self) -> Vector? {
+  if @burn() == Burn {} { return none }
+  @bodies[try @leader()].motion.position
+}
+
+// Returns where the burns fire from an earlier moment of this flight up to now, including both.
+pub fn Flight.burn_sites_since(self, earlier: Flight) -> List<Vector> {
+  var sites = copy @burn_sites[earlier.burn_sites.size..]
+  if @burn_site() is some(site) { sites.push(site) }
+  sites
+}
 
 // Returns the puffs that no burn uses, past or future.
 pub fn Flight.puffs_left(self) -> Int {
@@ -214,6 +229,7 @@ fn Flight.step(edit self) {
       .count(at => has_prize_next(old @bodies, at, old @burn(), @tour, ring))
   }
 
+  if @burn_site() is some(site) { @burn_sites.push(site) }
   steer(edit @bodies, @burn())
   fly_all(edit @bodies, @tour)
   prove every ring in 0..@tour.rings.size {

@@ -6,9 +6,7 @@ import ./chart
 import ./flight { Direction, Flight }
 import ./lines { bright, faint, plain }
 import ./palette
-import ./plan { Burn }
 import ./play { Play }
-import ./space
 
 const gauge_width = 20
 
@@ -32,13 +30,22 @@ pub fn show(edit current: Play) {
   lines.show(leader_line(current.flight))
   lines.show(followers_line(current.flight))
   lines.show(forecast_line(current.flight, current.forecast))
+  lines.show_both(
+    next_burn_line(current.flight),
+    lines.key_runs([
+      (", .", "±0.1 day"),
+      ("< >", "±1 day"),
+      ("[ ]", "to burn"),
+      ("x", "drop rest"),
+    ]),
+  )
   lines.key_help([
     ("←↑↓→", "jets"),
     ("space", if current.is_paused { "go" } else { "pause" }),
     ("f", "fast"),
     ("z", "zoom"),
     ("e", "end"),
-    ("r", "retry"),
+    ("r", "day 0"),
     ("m", "menu"),
     ("q", "quit"),
   ])
@@ -56,32 +63,18 @@ pub fn show(edit current: Play) {
 
 fn heading(current: Play) -> List<Run> {
   shown = current.flight
-  tenths = shown.tick * 10 / space.ticks_per_day
   [
     bright(shown.tour.title),
     faint("   Day "),
-    plain("{tenths / 10}.{tenths % 10}/{shown.tour.days}"),
+    plain("{lines.day_text(shown.tick)}/{shown.tour.days}"),
     faint("   Score "),
     bright("{shown.score()}", palette.ring),
     faint("   Jets "),
     plain("{shown.puffs_left()}"),
-    bright(burn_text(shown.burn())),
+    bright(lines.burn_text(shown.burn())),
     bright(if current.is_paused { "   PAUSED" } else { "" }),
     bright(if current.is_fast { "   FAST" } else { "" }),
   ]
-}
-
-fn burn_text(burn: Burn) -> Text {
-  var text = ""
-  if burn.x != 0 {
-    text += if burn.x < 0 { " ←{-burn.x}" } else { " →{burn.x}" }
-  }
-
-  if burn.y != 0 {
-    text += if burn.y < 0 { " ↑{-burn.y}" } else { " ↓{burn.y}" }
-  }
-
-  text
 }
 
 fn leader_line(shown: Flight) -> List<Run> {
@@ -138,4 +131,10 @@ fn forecast_line(shown: Flight, forecast: Flight) -> List<Run> {
     faint(" points {horizon}"),
     bright(if crashes > 0 { "   {crashes} will crash" } else { "" }, palette.danger),
   ]
+}
+
+// The present burn is in the heading, so this has the one after it.
+fn next_burn_line(shown: Flight) -> List<Run> {
+  tick = shown.plan.tick_after(shown.tick) else return [faint("Next    no burn")]
+  [faint("Next  "), bright("◆ ", palette.jets), plain(lines.dated_burn(shown.plan, tick))]
 }

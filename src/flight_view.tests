@@ -2,6 +2,7 @@
 // none of the game's own sums, tides or strengths.
 import ./body { Body }
 import ./samples { dive, sample_tour }
+import ./space
 
 const day = space.ticks_per_day
 
@@ -105,9 +106,9 @@ test "the heading has the score so far, and the Ahead line has just what's still
     warning = if crashes > 0 { "   {crashes} will crash" } else { "" }
     points = true_score(then) - true_score(now)
     expect shown[0].starts_with("Sample   Day {today}.0/20   Score {true_score(now)}   Jets ")
-    expect shown[20] == text_of(leader_line(now))
-    expect shown[21] == text_of(followers_line(now))
-    expect shown[22] == "Ahead   {pieces} flying and +{points} points {horizon}{warning}"
+    expect shown[19] == text_of(leader_line(now))
+    expect shown[20] == text_of(followers_line(now))
+    expect shown[21] == "Ahead   {pieces} flying and +{points} points {horizon}{warning}"
 
     for _ in 0..10 { current.run_beat() }
   }

@@ -2,6 +2,8 @@
 import extra/term_ui as ui
 import extra/tui { Run }
 import ./palette { Tint }
+import ./plan { Burn, Plan }
+import ./space
 import ./tour { Targets }
 
 pub fn plain(text: Str) -> Run { Run { text, style: palette.style(palette.ice, 0.85) } }
@@ -16,20 +18,30 @@ pub fn show(take runs: List<Run>, align: ui.Align = :left) {
   ui.styled_text(runs, wraps: false, align: align)
 }
 
+// Shows one row, with some text at each end.
+pub fn show_both(take left: List<Run>, take right: List<Run>) {
+  ui.row(() => {
+    show(left)
+    ui.styled_text(right, wraps: false, align: :right, width: :fill)
+  })
+}
+
 // A list's selected item is in reverse video, where several colors would look like a patchwork.
 pub fn show_item(take runs: List<Run>, is_selected: Bool) {
   show(if is_selected { runs.map(run => bright(run.text)) } else { runs })
 }
 
 // Lists keys beside what they do.
-pub fn key_help(keys: [(Str, Str)]) {
+pub fn key_help(keys: [(Str, Str)]) { show(key_runs(keys)) }
+
+pub fn key_runs(keys: [(Str, Str)]) -> List<Run> {
   var runs = List<Run>()
   for (key, action) in keys {
     if not runs.is_empty() { runs.push(faint("  ")) }
     runs += [plain(key), faint(" {action}")]
   }
 
-  show(runs)
+  runs
 }
 
 // Shows the medal that a score has won, and the score for the next one.
@@ -44,4 +56,28 @@ pub fn standing(targets: Targets, score: Int) -> List<Run> {
   }
 
   runs
+}
+
+// Gives a moment in days, rounded down to a tenth.
+pub fn day_text(tick: Int) -> Text {
+  tenths = tick * 10 / space.ticks_per_day
+  "{tenths / 10}.{tenths % 10}"
+}
+
+// Each arrow has a space before it.
+pub fn burn_text(burn: Burn) -> Text {
+  var text = ""
+  if burn.x != 0 {
+    text += if burn.x < 0 { " ←{-burn.x}" } else { " →{burn.x}" }
+  }
+
+  if burn.y != 0 {
+    text += if burn.y < 0 { " ↑{-burn.y}" } else { " ↓{burn.y}" }
+  }
+
+  text
+}
+
+pub fn dated_burn(plan: Plan, tick: Int) -> Text {
+  "{burn_text(plan.burn_at(tick)).trim()} on day {day_text(tick)}"
 }

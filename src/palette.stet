@@ -10,6 +10,7 @@ pub const night: Color = :rgb(8, 10, 22)
 pub const ice = vec3(235.0, 245.0, 255.0)
 pub const ring = vec3(255.0, 205.0, 90.0)
 pub const danger = vec3(255.0, 95.0, 85.0)
+pub const jets = vec3(90.0, 235.0, 255.0)
 
 const planets = [vec3(235.0, 160.0, 105.0), vec3(110.0, 165.0, 240.0), vec3(150.0, 210.0, 160.0)]
 

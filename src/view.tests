@@ -337,6 +337,28 @@ test "Enter in the menu starts with no plan" {
   expect flying().press(gold_keys + "em\r") == flying().press("")
 }
 
+test "the flight shows the next burn, and marks those that the forecast reaches" {
+  var game = flying()
+  var screen = game.press(gold_keys + "r")
+  expect screen.contains("Next  ◆ →7 ↑5 on day 6.0 ") and screen.count("◆") == 1 + 2
+  screen = game.press("]")
+  expect screen.contains("Next  ◆ ←3 ↑1 on day 6.5 ") and screen.count("◆") == 1 + 1
+  screen = game.press("]")
+  expect screen.contains("Next    no burn") and not screen.contains("◆")
+
+  screen = flying().press(doomed_keys)
+  expect screen.contains("Next  ◆ →4 on day 12.0 ") and screen.count("◆") == 1
+}
+
+test "at 80 by 24, a flight has every key's help beside the longest burn, and 18 rows of sky" {
+  rows = flying().press(">".repeat(12) + "dw".repeat(15) + "r").lines().map(row => Text(row))
+  expect rows[19].starts_with("Leader")
+  expect rows[22..] == [
+    "Next  ◆ →15 ↑15 on day 12.0   , . ±0.1 day  < > ±1 day  [ ] to burn  x drop rest",
+    "←↑↓→ jets  space go  f fast  z zoom  e end  r day 0  m menu  q quit",
+  ]
+}
+
 test "any keys work on a screen of any size" (columns: Side, rows: Side, choices: List<u8>) {
   set_time_limit(120s)
   var game = Game.new()
