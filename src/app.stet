@@ -4,8 +4,14 @@ import ./play { Play }
 import ./timeline { Jump }
 import ./tours
 
-// `selected` is a position in the flight's scorecard.
-pub data Results { flight: Flight, selected: Size = 0, shows_scorecard: Bool = true }
+// `selected` is a position in the flight's scorecard. `page_turns` counts how often the list of
+// burns has been paged on, and it starts again after its last page.
+pub data Results {
+  flight: Flight,
+  selected: Size = 0,
+  page_turns: Size = 0,
+  shows_scorecard: Bool = true,
+}
 
 pub type Stage = menu | playing(Play) | ended(Results)
 

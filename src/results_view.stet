@@ -15,6 +15,9 @@ const tile_width = 16
 // The scorecard scrolls if it needs more than this share of the screen's rows.
 const rows_per_scorecard_row = 4
 
+// The columns that the list of burns leaves for its title, its page number and its key's help.
+const burns_margin = "Burns  40/40  tab more".size
+
 pub fn show(edit results: Results) {
   ended = results.flight
   entries = ended.scorecard()
@@ -41,11 +44,15 @@ pub fn show(edit results: Results) {
         height: :fixed(height),
         at => tile(ended.bodies[entries[at]], ended.tour.rings, at == chosen),
       )
+
+      show_burns(ended, results.page_turns, columns)
+      if ui.is_pressed(:tab) { results.page_turns += 1 }
     }
 
     var keys: List<(Str, Str)> = [("z", "scores")]
-    if results.shows_scorecard { keys = [("←↑↓→", "pick a piece"), ("z", "picture")] }
-    lines.key_help(keys + [("r", "retry"), ("m", "menu"), ("q", "quit")])
+    if results.shows_scorecard { keys = [("←↑↓→", "piece"), ("z", "picture")] }
+    keys += [(",", "-0.1 day"), ("<", "-1 day"), ("[", "to burn")]
+    lines.key_help(keys + [("r", "day 0"), ("m", "menu"), ("q", "quit")])
   })
 
   if ui.is_pressed(:char('z')) { results.shows_scorecard = not results.shows_scorecard }
@@ -76,6 +83,30 @@ fn details(shown: Body, rings: [Ring]) -> List<Run> {
     plain(if prizes.is_empty() { "crossed no ring" } else { "scored {prizes}" }),
     faint(" and {fate}"),
   ]
+}
+
+fn show_burns(ended: Flight, page_turns: Size, columns: Size) {
+  pages = burn_pages(ended, columns - burns_margin)
+  if pages.is_empty() { return lines.show([faint("Burns none")]) }
+
+  page = page_turns % pages.size
+  paging = [faint("{page + 1}/{pages.size}  ")] + lines.key_runs([("tab", "more")])
+  lines.show_both([faint("Burns "), plain(pages[page])], if pages.size > 1 { paging } else { [] })
+}
+
+// Lists every burn in order, with as many on each page as fit in this width.
+fn burn_pages(ended: Flight, width: Int) -> List<Text> {
+  var pages = List<Text>()
+  for tick in ended.plan.ticks() {
+    entry = lines.dated_burn(ended.plan, tick) + if tick < ended.tick { "" } else { " (not fired)" }
+    if pages.last() is some(last) and "{last}, {entry}".char_count() <= width {
+      pages[pages.size - 1] += ", {entry}"
+    } else {
+      pages.push(entry)
+    }
+  }
+
+  pages
 }
 
 // A tile has a mark for each ring, in the order of the heading's sum.

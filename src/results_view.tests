@@ -1,4 +1,5 @@
 import extra/tui { Frame }
+import ./plan
 import ./samples { dive }
 
 // Returns the braille that's drawn in pure white, from left to right and top to bottom.
@@ -25,10 +26,20 @@ test "the white trail is that of the piece whose details are shown" {
     ui.column(height: :fill, () => show(edit results))
   })
 
-  // The picture has all but the two rows above it and the three below.
-  var picture = Frame.new((80, 19))
+  // The picture has all but the two rows above it and the four below.
+  var picture = Frame.new((80, 18))
   chart.draw_trails(edit picture, results.flight, entry + 1)
   name = ["A", "B", "C"][entry]
-  expect screen.text().lines()[21].starts_with("{name}, of mass 8")
+  expect screen.text().lines()[20].starts_with("{name}, of mass 8")
   expect white_dots(screen) == white_dots(picture) and not white_dots(picture).is_empty()
+}
+
+test "a burn in the last tick has fired, but one at the moment of the last crash hasn't" {
+  crashed = dive(28, days: 20)
+  (early, has_fired) = each((1, true), (0, false))
+  var burns = crashed.plan
+  burns.set(crashed.tick - early, plan.Burn { x: 1 })
+
+  ended = Flight.new(crashed.tour, burns).at(crashed.tick)
+  expect ended.is_over() and burn_pages(ended, 80)[0].ends_with("(not fired)") != has_fired
 }

@@ -359,6 +359,32 @@ test "at 80 by 24, a flight has every key's help beside the longest burn, and 18
   ]
 }
 
+test "the results list the burns, mark one that never fired, and have every key's help" {
+  expect flying().press(gold_keys + "e").lines()[22..] == [
+    "Burns ↑14 on day 0.0, →7 ↑5 on day 6.0, ←3 ↑1 on day 6.5",
+    "←↑↓→ piece  z picture  , -0.1 day  < -1 day  [ to burn  r day 0  m menu  q quit",
+  ]
+
+  expect flying().press(doomed_keys + "]").lines()[22]
+    == "Burns ↑20 on day 0.0, →4 on day 12.0 (not fired)"
+
+  expect flying().press("e").lines()[22] == "Burns none"
+}
+
+test "Tab reaches every burn of the longest plan at 80 by 24, and then starts again" {
+  var game = Game.new(), listed = List<Text>()
+  first = game.press(down.repeat(3) + "\r" + "w.".repeat(40) + "e")
+  for page in 1..=10 {
+    row = Text(game.press("").lines()[22])
+    expect row.ends_with(" {page}/10  tab more")
+    listed.push(row.trim_prefix("Burns ").trim_suffix("{page}/10  tab more").trim())
+    _ = game.press("\t")
+  }
+
+  expect listed.join(", ") == List.filled_by(40, at => "↑1 on day {at / 10}.{at % 10}").join(", ")
+  expect game.press("") == first
+}
+
 test "any keys work on a screen of any size" (columns: Side, rows: Side, choices: List<u8>) {
   set_time_limit(120s)
   var game = Game.new()
