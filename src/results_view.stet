@@ -32,7 +32,7 @@ pub fn show(edit results: Results) {
     })
 
     if results.shows_scorecard {
-      lines.show(details(ended.bodies[selected], ended.tour.rings))
+      lines.show_both(details(ended.bodies[selected], ended.tour.rings), legend(ended.tour.rings))
       across = (columns / tile_width).clamp(1, entries.size)
       height = min(entries.size.ceil_div(across), rows / rows_per_scorecard_row)
       results.selected = ui.grid(
@@ -85,6 +85,15 @@ fn details(shown: Body, rings: [Ring]) -> List<Run> {
   ]
 }
 
+// Says which ring each mark on a tile stands for, by the prize that labels it in the picture.
+fn legend(rings: [Ring]) -> List<Run> {
+  [
+    bright("●".repeat(rings.size), palette.ring),
+    faint(" = rings "),
+    bright(rings.map(ring => "{ring.prize}").join(" "), palette.ring),
+  ]
+}
+
 fn show_burns(ended: Flight, page_turns: Size, columns: Size) {
   pages = burn_pages(ended, columns - burns_margin)
   if pages.is_empty() { return lines.show([faint("Burns none")]) }
@@ -109,7 +118,7 @@ fn burn_pages(ended: Flight, width: Int) -> List<Text> {
   pages
 }
 
-// A tile has a mark for each ring, in the order of the heading's sum.
+// A tile has a mark for each ring, in the order of the legend.
 fn tile(shown: Body, rings: [Ring], is_selected: Bool) {
   var runs: List<Run> = [
     bright(shown.name().pad_end(5), chart.tint_of(shown)),

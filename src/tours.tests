@@ -84,3 +84,8 @@ test "a piece can't hop over the tip of the ring that's nearest to a planet" {
   expect pieces.size == 3
   expect pieces.all(piece => not ring.is_crossed(start.position, piece.motion.position))
 }
+
+test "a tour's rings all have different prizes, since the legend names them by those" {
+  rings = all[each(0..all.size)].rings
+  expect Set.of(rings.map(ring => ring.prize)).size == rings.size
+}

@@ -189,6 +189,7 @@ test "on every tour, the final sum counts the marks on the scorecard's tiles" {
   rings = tours.all[index].rings
   var counts = List.filled(rings.size, 0), total = 0
   for line in screen.lines() {
+    if line.contains("= rings") { continue }  // This is the legend.
     words = line.replace("×", " ").words().list()
     for at, word in words {
       marks = word.char_list()
@@ -383,6 +384,15 @@ test "Tab reaches every burn of the longest plan at 80 by 24, and then starts ag
 
   expect listed.join(", ") == List.filled_by(40, at => "↑1 on day {at / 10}.{at % 10}").join(", ")
   expect game.press("") == first
+}
+
+test "a legend names the ring for each mark on a tile" {
+  (index, legend) = each((0, " ●●● = rings 10 20 30\n"), (3, " ●●●● = rings 10 20 30 50\n"))
+  var game = Game.new()
+  expect game.press(down.repeat(index) + "\r" + opening_burns[index] + "e").contains(legend)
+
+  // No piece's details crowd it out.
+  for _ in 0..24 { expect game.press(right).contains(legend) }
 }
 
 test "any keys work on a screen of any size" (columns: Side, rows: Side, choices: List<u8>) {
