@@ -27,6 +27,9 @@ const forecast_spacing = 2
 // Half the thickness that a ring is drawn with, as if it were turned a little toward the viewer.
 const ring_depth = 1.7
 
+// A planet is drawn this many dots short of its radius, which takes the corners off a small one.
+const rim_trim = 0.1
+
 // `focus` is the point of the sky that's in the middle, and `scale` is dots for each unit of
 // length.
 type Chart { sketch: Sketch, size: Vector, focus: Vector, scale: F64 }
@@ -46,13 +49,14 @@ pub fn draw_flight(edit frame: Frame, flight: Flight, forecast: Flight, is_close
     Chart.new(frame, vec2(0.0, 0.0), 1.0)
   }
 
-  chart.draw_backdrop(edit frame, flight)
+  chart.draw_backdrop(edit frame)
   chart.draw_forecast(edit frame, flight, forecast)
   for each in flight.bodies {
     if each.is_flying() { chart.draw_tail(each) }
   }
 
   chart.paint_layer(edit frame)
+  chart.draw_planets(edit frame, flight)
   chart.draw_rings(edit frame, flight)
   chart.mark_forecast(edit frame, flight, forecast)
   chart.draw_foreground(edit frame, flight)
@@ -62,7 +66,7 @@ pub fn draw_flight(edit frame: Frame, flight: Flight, forecast: Flight, is_close
 // Draws every body's whole trail. The body at `highlighted` is drawn in white, over the others.
 pub fn draw_trails(edit frame: Frame, flight: Flight, highlighted: Size?) {
   var chart = Chart.new(frame, vec2(0.0, 0.0), zoom_to_fit(flight))
-  chart.draw_backdrop(edit frame, flight)
+  chart.draw_backdrop(edit frame)
 
   // Most pieces have a middling lag, so the rare tints go on last.
   for each in flight.bodies.sorted_by(each => each.lag.abs()) {
@@ -75,6 +79,7 @@ pub fn draw_trails(edit frame: Frame, flight: Flight, highlighted: Size?) {
   }
 
   chart.paint_layer(edit frame)
+  chart.draw_planets(edit frame, flight)
   chart.draw_rings(edit frame, flight)
   chart.draw_foreground(edit frame, flight)
 }
@@ -100,13 +105,18 @@ fn Chart.paint_layer(edit self, edit frame: Frame) {
   @sketch = Sketch.new(frame.columns, frame.rows)
 }
 
-fn Chart.draw_backdrop(edit self, edit frame: Frame, flight: Flight) {
+fn Chart.draw_backdrop(edit self, edit frame: Frame) {
   for row in 0..frame.rows {
     frame.put(0, row, " ".repeat(frame.columns), palette.style(palette.ice))
   }
 
   @draw_stars()
   @paint_layer(edit frame)
+}
+
+// Call it after the trails are painted, or a close pass would take whole cells out of a planet's
+// rim.
+fn Chart.draw_planets(edit self, edit frame: Frame, flight: Flight) {
   for index, planet in flight.tour.planets { @draw_planet(planet, palette.planet(index)) }
   @paint_layer(edit frame)
 }
@@ -192,13 +202,15 @@ fn Chart.draw_stars(edit self) {
 
 // A planet has bands of cloud, and is lit from the upper left.
 fn Chart.draw_planet(edit self, planet: Planet, tint: Tint) {
-  center = @to_dots(planet.center)
-  radius = planet.radius * @scale
-  reach = radius.ceil().to_int_clamped()
-  for y in -reach..=reach {
-    for x in -reach..=reach {
-      dot = center.map(F64.floor) + vec2(F64(x) + 0.5, F64(y) + 0.5)
-      offset = (dot - center) / radius
+  // A small disc is only round if it's a whole number of dots across, and lines up with them.
+  across = max((2.0 * planet.radius * @scale).round(), 1.0)
+  radius = across / 2.0
+  corner = (@to_dots(planet.center) - vec2(radius, radius)).map(F64.round)
+  center = corner + vec2(radius, radius)
+  for y in 0..across.to_int_clamped() {
+    for x in 0..across.to_int_clamped() {
+      dot = corner + vec2(F64(x) + 0.5, F64(y) + 0.5)
+      offset = (dot - center) / (radius - rim_trim)
       if offset.length() > 1.0 { continue }
       brightness = 0.8 - 0.2 * (offset.x + offset.y) + 0.07 * (offset.y * 11.0).sin()
       @sketch.dot(dot, palette.color(tint, brightness))

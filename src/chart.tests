@@ -1,6 +1,7 @@
 import ./samples { Outing, dive, opening, sample_tour }
 import ./space { Motion }
 import ./tour { Tour }
+import ./tours
 
 type Side = Int where 0 <= it <= 12
 
@@ -307,4 +308,51 @@ test "a burn at a split hides neither mark" {
   (column, row) = cell_of(flight.bodies[0].motion.position)
   expect marked_cells(flight.at(0), '*') == [(column, row)]
   expect marked_cells(flight.at(0), '◆') == [(column - 1, row)]
+}
+
+// Returns how many dots are set in each row of some braille, leaving out the empty rows.
+fn row_widths(braille: Str) -> List<Int> {
+  var widths = List<Int>()
+  for line in braille.lines() {
+    glyphs = line.char_list().filter(glyph => glyph != ' ')
+    for bits in [[0x01, 0x08], [0x02, 0x10], [0x04, 0x20], [0x40, 0x80]] {
+      widths.push(glyphs.sum(glyph => bits.count(bit => (Int(glyph) & bit) != 0)))
+    }
+  }
+
+  widths.filter(width => width > 0)
+}
+
+test "First Skim's planet is round in the results, though the trails skim it" {
+  var flight = opening("First Skim", 0, -14), frame = Frame.new((80, 14)), planet = ""
+  flight.coast_to_end()
+  draw_trails(edit frame, flight, none)
+  for runs in frame.runs() {
+    for run in runs {
+      is_orange = run.style.color is :rgb(red, green, blue) and red > green > blue
+      if is_orange and run.style.color != palette.color(palette.ring) { planet += run.text }
+    }
+
+    planet += "\n"
+  }
+
+  expect row_widths(planet) == [4, 6, 8, 8, 8, 8, 6, 4]
+}
+
+test "at any scale, a planet is as tall as it's wide, is symmetric, and has no corners" {
+  for planet in tours.all.flat_map(tour => tour.planets) {
+    for rows in 13..=21 {
+      for percent in 70..=100 {
+        var frame = Frame.new((80, rows))
+        var chart = Chart.new(frame, vec2(0.0, 0.0), F64(percent) / 100.0)
+        chart.draw_planet(planet, palette.ice)
+        chart.paint_layer(edit frame)
+
+        // A disc fills 79% of its square.
+        widths = row_widths(frame.text())
+        expect widths.max() == widths.size and widths == widths.reversed()
+        expect widths.sum() * 100 <= 84 * widths.size * widths.size
+      }
+    }
+  }
 }
