@@ -1,5 +1,6 @@
 // The state of the whole game. This module knows nothing about how it's drawn.
 import ./flight { Flight }
+import ./logbook { Logbook }
 import ./play { Play }
 import ./timeline { Jump }
 import ./tours
@@ -19,14 +20,19 @@ pub type App {
   pub stage: Stage = :menu,
   // A position in `tours.all`.
   pub chosen: Size = 0,
-  // The best score since the program started, for each tour that has been finished.
-  pub readonly best_scores: Map<Size, Int> = Map(),
+  pub readonly logbook: Logbook = Logbook.new(),
 }
 
 pub fn App.new() -> App { App {} }
 
 // Starts the chosen tour from its beginning, with no plan.
 pub fn App.launch(edit self) { @stage = :playing(Play.new(Flight.new(tours.all[@chosen]))) }
+
+// Starts the chosen tour with its best plan, if it has one.
+pub fn App.open_best(edit self) {
+  best = @logbook.bests.get(@chosen) else return
+  @stage = :playing(Play.new(Flight.new(tours.all[@chosen], best.plan)))
+}
 
 // Goes back to day 0, and keeps the plan.
 pub fn App.retry(edit self) {
@@ -60,7 +66,6 @@ pub fn App.finish(edit self) {
   :playing(current) = @stage else return
   var flight = current.flight
   flight.coast_to_end()
-  edit best = @best_scores.get_or_insert(@chosen, 0)
-  best = max(best, flight.score())
+  _ = @logbook.record(@chosen, flight.plan)
   @stage = :ended(Results { flight })
 }

@@ -29,13 +29,14 @@ pub fn show(edit state: App) {
 
     count = tours.all.size
     state.chosen = ui.list("tours", count, state.chosen, height: :fixed(count), index => {
-      tour_row(tours.all[index], state.best_scores.get(index), index == state.chosen)
+      tour_row(tours.all[index], state.logbook.bests.get(index)?.score, index == state.chosen)
     })
 
-    lines.key_help([("↑↓", "choose"), ("enter", "fly"), ("q", "quit")])
+    lines.key_help([("↑↓", "choose"), ("enter", "fly"), ("b", "open best plan"), ("q", "quit")])
   })
 
   if ui.is_pressed(:enter) or ui.is_pressed(:char(' ')) { state.launch() }
+  if ui.is_pressed(:char('b')) { state.open_best() }
 }
 
 fn tour_row(listed: Tour, best: Int?, is_selected: Bool) {

@@ -395,6 +395,22 @@ test "a legend names the ring for each mark on a tile" {
   for _ in 0..24 { expect game.press(right).contains(legend) }
 }
 
+test "b opens the chosen tour's best plan, paused at day 0, or does nothing if there's none" {
+  var game = Game.new()
+  expect game.press("b") == Game.new().press("") and game.press("").contains("b open best plan")
+  expect game.press("\r" + gold_keys + "emb") == flying().press(gold_keys + "r")
+
+  menu = game.press("m" + down)
+  expect game.press("b") == menu
+}
+
+test "changing the best plan for the worse leaves the one in the logbook alone" {
+  var game = flying()
+  expect game.press(gold_keys + "emb" + down).contains("Jets 1 ↑13")
+  expect game.press("e").contains("Final score 1320 = 10×24 + 20×21 + 30×22")
+  expect game.press("mbe").starts_with(gold_heading)
+}
+
 test "any keys work on a screen of any size" (columns: Side, rows: Side, choices: List<u8>) {
   set_time_limit(120s)
   var game = Game.new()
