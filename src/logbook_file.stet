@@ -1,0 +1,96 @@
+// The logbook on disk, which several games may share.
+import io
+import json { Json }
+import ./logbook { Logbook }
+import ./plan { Burn, Plan }
+import ./tours
+
+// The puffs are narrower than an Int so that adding them up can't overflow, whatever the file has.
+data SavedBurn { tick: Int, x: i32, y: i32 }
+
+// The score is only there to show up damage to the burns.
+data SavedBest { tour: Text, score: Int, burns: List<SavedBurn> }
+
+data SavedLogbook { bests: List<SavedBest> }
+SavedLogbook is Json { is_saved = true }
+
+pub table Damage | message: Str {
+  malformed      | "it's damaged, or isn't a logbook"
+  unknown_tour   | "it has a tour that this game doesn't"
+  repeated_tour  | "it has a tour twice"
+  forbidden_plan | "it has a plan that the rules forbid"
+  wrong_score    | "a plan in it has the wrong score"
+}
+
+fn encode(book: Logbook) -> List<u8> {
+  bests = book.bests.map((tour, best) => {
+    burns = best.plan.ticks().map(tick => {
+      burn = best.plan.burn_at(tick)
+      SavedBurn { tick, x: i32(burn.x), y: i32(burn.y) }
+    })
+
+    SavedBest { tour: tours.all[tour].title, score: best.score, burns }
+  })
+
+  concat([json.encode(SavedLogbook { bests }), "\n"])
+}
+
+fn decode(contents: [u8]) -> Logbook {
+  saved = json.decode_saved<SavedLogbook>(contents) catch _ { fail Damage.malformed }
+  var book = Logbook.new()
+  for best in saved.bests {
+    tour = tours.all.find_where(each => each.title == best.tour) else fail Damage.unknown_tour
+    plan = decode_plan(best.burns)
+    if not plan.is_allowed_on(tours.all[tour]) { fail Damage.forbidden_plan }
+    if book.bests.has(tour) { fail Damage.repeated_tour }
+
+    _ = book.record(tour, plan)
+    if book.bests[tour].score != best.score { fail Damage.wrong_score }
+  }
+
+  book
+}
+
+fn decode_plan(burns: [SavedBurn]) -> Plan {
+  var plan = Plan.new()
+  for saved in burns {
+    burn = Burn { x: saved.x, y: saved.y }
+    if burn == Burn {} or plan.burns.has(saved.tick) { fail Damage.forbidden_plan }
+    plan.set(saved.tick, burn)
+  }
+
+  plan
+}
+
+// `own_folder` is the folder that it's in, if that's the game's to make.
+pub data LogbookFile { path: Path, own_folder: Path? = none }
+
+// A missing logbook is an empty one.
+pub fn LogbookFile.load(self) -> Logbook {
+  claim never uses files except [files.read]
+
+  contents = io.read(@path) catch io.Error { reason: :missing, .. } { return Logbook.new() }
+  decode(contents)
+}
+
+// How long a save waits for another game's. The screen stands still meanwhile.
+const longest_wait = 2s
+
+// Saves a plan if it's the tour's first or beats the best that's on disk, and returns what's there
+// afterward.
+pub fn LogbookFile.record(self, tour: Size, plan: Plan) -> Logbook {
+  // With nothing to save, it doesn't matter whether the file can be written.
+  var book = @load()
+  if not book.record(tour, plan) { return book }
+
+  if @own_folder is some(folder) { io.make_folders(folder) }
+
+  // Another game may have saved since that look, so decide again while holding the file.
+  io.update(@path, wait: longest_wait, contents => {
+    book = if contents is some(saved) { decode(saved) } else { Logbook.new() }
+    _ = book.record(tour, plan)
+    encode(book)
+  })
+
+  book
+}
