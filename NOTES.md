@@ -40,4 +40,5 @@
 - A tour is finished whenever its results appear, whichever key led there.
 - A game reads the logbook when it starts and whenever it finishes a tour, so that's when it learns of another game's bests.
 - A logbook is also damaged if it's an empty file, has a tour or a field that the game doesn't know, or has a tour twice.
+- A logbook that's a pipe or a device counts as unreadable. With no `--logbook`, and neither XDG_DATA_HOME nor HOME set, the game refuses to start.
 - A save fails if the logbook has been damaged since the game started, if another game holds it for 2 seconds, or if the folder of a `--logbook` path is missing. Only the default logbook's folder is made.

@@ -1,6 +1,8 @@
 // The state of the whole game. This module knows nothing about how it's drawn.
+import io
 import ./flight { Flight }
 import ./logbook { Logbook }
+import ./logbook_file { Damage, LogbookFile }
 import ./play { Play }
 import ./timeline { Jump }
 import ./tours
@@ -12,6 +14,7 @@ pub data Results {
   selected: Size = 0,
   page_turns: Size = 0,
   shows_scorecard: Bool = true,
+  save_failure: Text? = none,
 }
 
 pub type Stage = menu | playing(Play) | ended(Results)
@@ -20,10 +23,12 @@ pub type App {
   pub stage: Stage = :menu,
   // A position in `tours.all`.
   pub chosen: Size = 0,
-  pub readonly logbook: Logbook = Logbook.new(),
+  // What the file had when it was last read or saved.
+  pub readonly logbook: Logbook,
+  file: LogbookFile,
 }
 
-pub fn App.new() -> App { App {} }
+pub fn App.open(take file: LogbookFile) -> App { App { logbook: file.load(), file } }
 
 // Starts the chosen tour from its beginning, with no plan.
 pub fn App.launch(edit self) { @stage = :playing(Play.new(Flight.new(tours.all[@chosen]))) }
@@ -66,6 +71,19 @@ pub fn App.finish(edit self) {
   :playing(current) = @stage else return
   var flight = current.flight
   flight.coast_to_end()
-  _ = @logbook.record(@chosen, flight.plan)
   @stage = :ended(Results { flight })
+}
+
+// Saves the results' plan if it's a new best. If that fails, the results say why.
+pub fn App.save(edit self) {
+  if edit @stage is :ended(results) {
+    @logbook = @file.record(@chosen, results.flight.plan) catch e {
+      results.save_failure = match e {
+        Damage(damage) => "{damage.message}"
+        io.Error(failure) => "{failure.reason}"
+      }
+
+      return
+    }
+  }
 }

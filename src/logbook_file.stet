@@ -14,7 +14,7 @@ data SavedBest { tour: Text, score: Int, burns: List<SavedBurn> }
 data SavedLogbook { bests: List<SavedBest> }
 SavedLogbook is Json { is_saved = true }
 
-pub table Damage | message: Str {
+pub table Damage | message: LogLine {
   malformed      | "it's damaged, or isn't a logbook"
   unknown_tour   | "it has a tour that this game doesn't"
   repeated_tour  | "it has a tour twice"
@@ -68,6 +68,11 @@ pub data LogbookFile { path: Path, own_folder: Path? = none }
 // A missing logbook is an empty one.
 pub fn LogbookFile.load(self) -> Logbook {
   claim never uses files except [files.read]
+
+  // A pipe or a device could be read forever.
+  if io.stat(@path) is some(found) and found.kind is not :file | :folder {
+    fail io.error(@path, :not_file)
+  }
 
   contents = io.read(@path) catch io.Error { reason: :missing, .. } { return Logbook.new() }
   decode(contents)

@@ -59,6 +59,10 @@ test "a bad logbook is refused, and never saved over" {
   }
 }
 
+test "a device isn't a logbook" {
+  expect LogbookFile { path: "/dev/null" }.load() fails io.Error { reason: :not_file, .. }
+}
+
 test "a plan may use every puff, and the last tick" {
   io.save("book", with_burn(`{"tick":3239,"x":16,"y":0}`))
   expect file().load().bests[0].plan.puffs() == 30

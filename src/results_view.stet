@@ -26,7 +26,7 @@ pub fn show(edit results: Results) {
 
   ui.with_size((columns, rows) => {
     lines.show(heading(ended))
-    lines.show(lines.standing(ended.tour.targets, ended.score()))
+    lines.show(lines.standing(ended.tour.targets, ended.score()) + save_warning(results))
     ui.canvas((edit frame) => {
       chart.draw_trails(edit frame, ended, if results.shows_scorecard { selected } else { none })
     })
@@ -67,6 +67,11 @@ fn heading(ended: Flight) -> List<Run> {
     bright("{ended.score()}", palette.ring),
     faint(" = " + terms.join(" + ")),
   ]
+}
+
+fn save_warning(results: Results) -> List<Run> {
+  reason = results.save_failure else return []
+  [bright("  Save failed: {reason}", palette.danger)]
 }
 
 fn details(shown: Body, rings: [Ring]) -> List<Run> {

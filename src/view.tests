@@ -1,6 +1,10 @@
 // A Session runs the view with no terminal.
+import system { FakeDisk, FakeLog }
+import ./logbook_file { LogbookFile }
 import ./play
 import ./tours
+
+with Fs, Disk, FileInfo, FileControl = FakeDisk.new(), Log = FakeLog.new()
 
 const up = "\x1b[A"
 const down = "\x1b[B"
@@ -28,7 +32,10 @@ type Side = Int where 0 <= it <= 100
 
 type Game { app: App, session: ui.Session }
 
-fn Game.new() -> Game { Game { app: App.new(), session: ui.Session.new((80, 24)) } }
+// The games in one test share a logbook.
+fn Game.new() -> Game {
+  Game { app: App.open(LogbookFile { path: "book" }), session: ui.Session.new((80, 24)) }
+}
 
 // Returns the text on the screen after these keys are typed.
 fn Game.press(edit self, keys: Str) -> Text {
@@ -409,6 +416,29 @@ test "changing the best plan for the worse leaves the one in the logbook alone" 
   expect game.press(gold_keys + "emb" + down).contains("Jets 1 ↑13")
   expect game.press("e").contains("Final score 1320 = 10×24 + 20×21 + 30×22")
   expect game.press("mbe").starts_with(gold_heading)
+}
+
+test "a tour is saved however it reaches its end" {
+  var game = flying()
+  _ = game.press(doomed_keys + each("e", "]", ">>>>>>>", ">>>>>>f "))
+  expect game.wait(6).contains("Final score 30 ") and Game.new().press("").contains("best 30 ")
+}
+
+test "if a save fails the results say so, play goes on, and the next finish tries again" {
+  var game = flying()
+  Fs.free_bytes = 0
+  expect game.press(gold_keys + "e").lines()[1] == "★ gold    Save failed: the disk is full"
+  expect game.app.logbook.bests.is_empty() and game.press(",").contains("Day 26.9/27")
+
+  Fs.free_bytes = 1_000_000
+  expect game.press("e").lines()[1] == "★ gold" and Game.new().press("").contains("best 1380")
+}
+
+test "a logbook that's damaged during play fails the save, and is left alone" {
+  var game = flying()
+  Fs.files["book"] = copy "comet".bytes
+  expect game.press("e").contains("Save failed: it's damaged, or isn't a logbook")
+  expect Fs.files["book"] == "comet".bytes
 }
 
 test "any keys work on a screen of any size" (columns: Side, rows: Side, choices: List<u8>) {

@@ -1,7 +1,8 @@
-// Plays one tour in the built program, PROGRAM, on a terminal of its own.
+// Plays one tour in the built program, PROGRAM, on a terminal of its own, and then starts it
+// again to fly the plan that it saved.
 import exec
+import io
 import net
-import settings
 import tasks
 import extra/tui
 
@@ -13,8 +14,9 @@ fn wait_for(terminal: net.Conn, edit screen: tui.Pane, text: Str) {
   }
 }
 
-fn main() {
-  program = settings.program("PROGRAM") else panic("PROGRAM isn't set")
+// Each step types some keys, and waits for the screen to show a text.
+fn play(logbook: Path, steps: [(Str, Str)]) {
+  program = Env.get("PROGRAM") else panic("PROGRAM isn't set")
   options = exec.Start {
     input: :terminal,
     output: :terminal,
@@ -23,19 +25,30 @@ fn main() {
     input_permit: exec.any_input(),
   }
 
-  :started(child) = exec.start(program, options) else panic("it didn't start")
+  command: exec.Command = "{program} --logbook {exec.any_argument(logbook)}"
+  :started(child) = exec.start(command, options) else panic("it didn't start")
   terminal = Exec.stream(child, :input) else panic("it has no terminal")
   var screen = tui.Pane.new(80, 24, 0)
   wait_for(terminal, edit screen, "A String of Comets")
-  terminal.add("\r".bytes)
-  wait_for(terminal, edit screen, "Jets 30")
+  for (keys, text) in steps {
+    terminal.add(keys.bytes)
+    wait_for(terminal, edit screen, text)
+  }
 
-  // Dive close enough to shatter, and fly the whole tour at the fast pace.
-  terminal.add(("w".repeat(16) + "dddf ").bytes)
-  wait_for(terminal, edit screen, "Final score 1140")
   terminal.add("q".bytes)
 
   // Read to the end, since it can't end while the terminal's buffer is full.
   while tasks.limit_waits(10s, () => terminal.next()) is not none {}
   if not exec.wait_for_end(child) is :exited(0) { panic("it didn't end cleanly") }
+}
+
+fn main() {
+  io.with_temp_folder(folder => {
+    logbook: Path = "{folder}/logbook.json"
+
+    // Dive close enough to shatter, and fly the whole tour at the fast pace.
+    dive = "w".repeat(16) + "dddf "
+    play(logbook, [("\r", "Jets 30"), (dive, "Final score 1140")])
+    play(logbook, [("b", "Jets 11 →3 ↑16"), ("e", "Final score 1140"), ("m", "best 1140")])
+  })
 }

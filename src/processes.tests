@@ -1,0 +1,73 @@
+// These tests run the real main as several processes, which share a simulated disk.
+import extra/tui
+import server/scenarios { HostProcess, becomes_true, read_file, run_command, start_command }
+import ./main
+
+const gold_keys: Text = "\r" + "w".repeat(14) + ">>>>>>dddddddwwwww.....aaawe"
+const silver_keys: Text = "\r" + "w".repeat(14) + "e"
+
+fn screen(game: HostProcess) -> Text {
+  var pane = tui.Pane.new(80, 24, 0)
+  _ = pane.push(game.terminal_output().bytes)
+  pane.frame(0).text()
+}
+
+// Types the keys, and waits for the screen to show the text.
+fn press(game: HostProcess, keys: Str, expected: Str) {
+  game.type_text(keys)
+  expect becomes_true(5s, () => screen(game).contains(expected))
+}
+
+fn open_game(arguments: Str, expected: Str) -> HostProcess {
+  game = start_command(arguments, has_terminal: true)
+  press(game, "", expected)
+  game
+}
+
+fn quit(game: HostProcess) {
+  game.type_text("q")
+  expect game.wait_for_exit(5s) == 0
+}
+
+test "a best is there at the next start, in the user's own logbook" with scenarios {
+  (setting, path) = each(
+    ("LANG=C.UTF-8", "/home/ada/.local/share/comets/logbook.json"),
+    ("XDG_DATA_HOME=/data", "/data/comets/logbook.json"),
+  )
+
+  scenarios.run(main.main, autostart: false, settings: ["HOME=/home/ada", setting], () => {
+    first = open_game("", "not flown")
+    press(first, gold_keys, "Final score 1380")
+    quit(first)
+    expect read_file(path) is not none
+
+    second = open_game("", "best 1380   ★ gold")
+    press(second, "b\x1b[B", "Jets 1 ↑13")
+    press(second, "e", "Final score 1320 = 10×24 + 20×21 + 30×22")
+    press(second, "mbe", "Final score 1380")
+    quit(second)
+  })
+}
+
+test "with two games open, the higher score is kept" with scenarios {
+  scenarios.run(main.main, autostart: false, () => {
+    first = open_game("--logbook book", "not flown")
+    second = open_game("--logbook book", "not flown")
+    press(first, gold_keys, "Final score 1380")
+    press(second, silver_keys, "Final score 950")
+    press(second, "m", "best 1380")
+    quit(first)
+    quit(second)
+    quit(open_game("--logbook book", "best 1380"))
+  })
+}
+
+test "it refuses to start with a logbook that's damaged or unreadable" with scenarios {
+  (file, reason) =
+    each(("book", "it's damaged, or isn't a logbook"), ("book/page", "it's a folder"))
+  scenarios.run(main.main, autostart: false, files: [(file, "comet")], () => {
+    ended = run_command("--logbook book", has_terminal: true)
+    expect ended.exit_code == 1 and read_file(file) == "comet"
+    expect ended.stderr == "comets: can't use the logbook book: {reason}\n"
+  })
+}
