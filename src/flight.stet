@@ -37,7 +37,10 @@ pub type Flight {
   claim every each in @bodies { not each.must_split(@tour.planets) }
 
   // The plan never has more puffs than the tour allows, or a burn outside its days.
-  claim @plan.is_allowed_on(@tour)
+  claim @plan.fits(@tour)
+
+  // The bodies, with their prizes and trails, depend only on the tour, the plan and the time.
+  claim bodies_at(@tour, @plan, @tick) is some(planned) and identical(planned, @bodies)
 
   // It never runs past the tour's last day.
   claim 0 <= @tick <= @tour.days * space.ticks_per_day
@@ -93,7 +96,7 @@ pub fn Flight.burn_sites_since(self, earlier: Flight) -> List<Vector> {
 
 // Returns the puffs that no burn uses, past or future.
 pub fn Flight.puffs_left(self) -> Int {
-  claim result == @tour.puffs - @plan.puffs() and result >= 0
+  claim result == @tour.puffs - @plan.total_puffs() and result >= 0
 
   @tour.puffs - @plan.puffs()
 }
@@ -170,14 +173,24 @@ pub fn Flight.fire(edit self, direction: Direction) {
 
   burn = Burn { x: @burn().x + direction.x, y: @burn().y + direction.y }
   if not @is_over() and burn.puffs() - @burn().puffs() <= @puffs_left() { @plan.set(@tick, burn) }
+  proof later_burns_change_nothing(@tour, old @plan, @plan, @tick)
 }
 
 // Drops the present burn and all later ones.
-pub fn Flight.drop_burns(edit self) { @plan.drop_from(@tick) }
+pub fn Flight.drop_burns(edit self) {
+  claim identical(self, Flight { ..old self, plan: @plan })
+  claim every tick, _ in @plan.burns { tick < @tick }
+
+  @plan.drop_from(@tick)
+  proof later_burns_change_nothing(@tour, old @plan, @plan, @tick)
+}
 
 // Returns this flight as it is at another tick, or at its end if that comes first. Nothing is ever
 // undone: the way back is to fly the plan again from day 0.
 pub fn Flight.at(take self, tick: Size) -> Flight {
+  claim identical(result.tour, old @tour) and identical(result.plan, old @plan)
+  claim result.tick == tick or (result.tick < tick and result.is_over())
+
   var moved = if tick < @tick { Flight.new(@tour, @plan) } else { self }
   moved.advance(tick - moved.tick)
   moved
@@ -187,7 +200,7 @@ pub fn Flight.at(take self, tick: Size) -> Flight {
 pub fn Flight.advance(edit self, ticks: Size) {
   claim terminates
   claim @tick == old @tick + ticks or (@tick < old @tick + ticks and @is_over())
-  claim (old self).leads_to(self)
+  claim (old self).leads_to(self) and identical(@plan, old @plan)
 
   for done in 0..ticks {
     invariant @tick == old @tick + done
@@ -200,7 +213,7 @@ pub fn Flight.advance(edit self, ticks: Size) {
 pub fn Flight.coast_to_end(edit self) {
   // Every tour ends.
   claim terminates
-  claim @is_over() and (old self).leads_to(self)
+  claim @is_over() and (old self).leads_to(self) and identical(@plan, old @plan)
 
   while not @is_over() {
     decreases @tour.days * space.ticks_per_day - @tick

@@ -112,3 +112,53 @@ pub proof fn has_one_future(start: Flight, sooner: Flight, later: Flight) {
 
   coasting_adds_up(start, sooner.tick - start.tick, later.tick - sooner.tick)
 }
+
+// Like `after_tick`, this and `next_bodies` are only for claims.
+fn first_bodies(tour: Tour) -> List<Body>? {
+  var bodies: List<Body> = [Body.comet(tour.mass, tour.start)]
+  break_up(edit bodies, tour.planets)
+  bodies
+}
+
+// It's none once nothing is flying.
+fn next_bodies(bodies: List<Body>, burn: Burn, tour: Tour) -> List<Body>? {
+  if find_leader(bodies) is none { return none }
+  var next = bodies
+  steer(edit next, burn)
+  fly_all(edit next, tour)
+  break_up(edit next, tour.planets)
+  next
+}
+
+// Returns the bodies at a tick, if the plan is flown straight there from day 0.
+spec fn bodies_at(tour: Tour, plan: Plan, tick: Int) -> List<Body>? {
+  if tick <= 0 { return first_bodies(tour) }
+  next_bodies(try bodies_at(tour, plan, tick - 1), plan.burn_at(tick - 1), tour)
+}
+
+proof fn later_burns_change_nothing(tour: Tour, one: Plan, other: Plan, tick: Int) {
+  require every past in 0..tick { one.burn_at(past) == other.burn_at(past) }
+  claim identical(bodies_at(tour, one, tick), bodies_at(tour, other, tick))
+
+  if tick > 0 { later_burns_change_nothing(tour, one, other, tick - 1) }
+}
+
+proof fn stays_ended(tour: Tour, plan: Plan, sooner: Int, later: Int) {
+  require 0 <= sooner <= later, bodies_at(tour, plan, sooner) is none
+  claim bodies_at(tour, plan, later) is none
+
+  if sooner < later { stays_ended(tour, plan, sooner, later - 1) }
+}
+
+// Two flights with one plan are alike at each tick, and end alike, however each got there.
+pub proof fn same_plan_same_flight(one: Flight, other: Flight) {
+  require identical(one.tour, other.tour), identical(one.plan, other.plan)
+  claim if one.tick == other.tick or (one.is_over() and other.is_over()) {
+    one.tick == other.tick and identical(one.bodies, other.bodies)
+  }
+
+  (sooner, later) = (min(one.tick, other.tick), max(one.tick, other.tick))
+  if sooner < later and bodies_at(one.tour, one.plan, sooner + 1) is none {
+    stays_ended(one.tour, one.plan, sooner + 1, later)
+  }
+}

@@ -8,19 +8,55 @@ pub data Best { plan: Plan, score: Int }
 
 // Each best is kept under its tour's position in `tours.all`.
 pub type Logbook { pub readonly bests: Map<Size, Best> = Map() }
+  // Each plan keeps to its tour's rules, and any flight of it ends with just the score that's
+  // listed.
+  claim every tour, best in @bests { tour < tours.all.size and best.is_true_of(tours.all[tour]) }
+
+  // No best is lost, and only a higher score replaces one.
+  claim every method {
+    every tour, was in old @bests {
+      @bests.get(tour) is some(now) and (identical(now, was) or now.score > was.score)
+    }
+  }
+
+spec fn Best.is_true_of(self, tour: Tour) -> Bool {
+  @plan.fits(tour) and every flown: Flight {
+    if identical(flown.tour, tour) and identical(flown.plan, @plan) and flown.is_over() {
+      flown.bodies.sum(each => each.points(tour.rings)) == @score
+    }
+  }
+}
 
 pub fn Logbook.new() -> Logbook { Logbook {} }
 
-fn final_score(tour: Tour, plan: Plan) -> Int {
-  var flight = Flight.new(tour, plan)
-  flight.coast_to_end()
-  flight.score()
+fn fly_through(tour: Tour, plan: Plan) -> Flight {
+  claim identical(result.tour, tour) and identical(result.plan, plan) and result.is_over()
+
+  var flown = Flight.new(tour, plan)
+  flown.coast_to_end()
+  flown
 }
 
 // Keeps a plan if it's the tour's first or beats its best, and returns whether it did. It flies the
 // plan for itself, so it takes nobody's word for a score.
 pub fn Logbook.record(edit self, tour: Size, plan: Plan) -> Bool {
-  score = final_score(tours.all[tour], plan)
+  claim result
+    == ((old @bests).get(tour) is none
+      or fly_through(tours.all[tour], plan).score() > (old @bests)[tour].score)
+  claim if result {
+    @bests.get(tour) is some(best) and identical(best.plan, plan)
+  }
+
+  ended = fly_through(tours.all[tour], plan)
+  score = ended.score()
+  prove every flown: Flight {
+    if identical(flown.tour, ended.tour) and identical(flown.plan, plan) and flown.is_over() {
+      identical(flown.bodies, ended.bodies)
+    }
+  } by {
+    flight.same_plan_same_flight(flown, ended)
+  }
+
   if @bests.get(tour) is some(best) and score <= best.score { return false }
   @bests[tour] = Best { plan, score }
   true

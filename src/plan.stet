@@ -1,4 +1,5 @@
 // The burns of one flight, each at its exact moment.
+import ./space
 import ./tour { Tour }
 
 // The puffs at one moment, added up, so that one can be taken back by its opposite.
@@ -25,14 +26,40 @@ pub fn Plan.tick_before(self, now: Int) -> Int? { @burns.keys().filter(tick => t
 // Returns the tick of the earliest burn after `now`.
 pub fn Plan.tick_after(self, now: Int) -> Int? { @burns.keys().filter(tick => tick > now).min() }
 
-pub fn Plan.puffs(self) -> Int { @burns.values().sum(burn => burn.puffs()) }
+pub spec fn Plan.total_puffs(self) -> Int {
+  @burns.values().sum(burn => burn.x.abs() + burn.y.abs())
+}
+
+// Says that it has no more puffs than the tour allows, and no burn outside the tour's days.
+pub spec fn Plan.fits(self, tour: Tour) -> Bool {
+  @total_puffs() <= tour.puffs
+    and every tick, _ in @burns { 0 <= tick < tour.days * space.ticks_per_day }
+}
+
+pub fn Plan.puffs(self) -> Int {
+  claim result == @total_puffs()
+
+  @burns.values().sum(burn => burn.puffs())
+}
 
 pub fn Plan.is_allowed_on(self, tour: Tour) -> Bool {
+  claim result == @fits(tour)
+
   @puffs() <= tour.puffs and @burns.all((tick, _) => 0 <= tick < tour.last_tick())
 }
 
 pub fn Plan.set(edit self, tick: Int, burn: Burn) {
+  claim every at: Int {
+    @burn_at(at) == if at == tick { burn } else { (old self).burn_at(at) }
+  }
+
   if burn == Burn {} { _ = @burns.swap_remove(tick) } else { @burns[tick] = burn }
 }
 
-pub fn Plan.drop_from(edit self, first: Int) { @burns.retain((tick, _) => tick < first) }
+pub fn Plan.drop_from(edit self, first: Int) {
+  claim every at: Int {
+    @burn_at(at) == if at < first { (old self).burn_at(at) } else { Burn {} }
+  }
+
+  @burns.retain((tick, _) => tick < first)
+}

@@ -65,6 +65,9 @@ pub fn Play.drop_burns(edit self) {
 }
 
 pub fn Play.jump(edit self, jump: Jump) {
+  claim identical(@flight.tour, old @flight.tour) and identical(@flight.plan, old @flight.plan)
+  claim @is_paused
+
   @flight = @flight.at(jump.target(@flight.tick, @flight.plan))
   @forecast = look_ahead(@flight)
   @is_paused = true
@@ -74,6 +77,8 @@ pub fn Play.run_beat(edit self) {
   // At any pace, each beat brings the end nearer.
   claim terminates
   claim @flight.is_over() or @flight.tick > old @flight.tick
+
+  claim identical(@flight.plan, old @flight.plan)
 
   // The pace never changes where anything goes. So by `flight.has_one_future`, every forecast since
   // the last puff stays true.
