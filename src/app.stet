@@ -3,6 +3,7 @@ import io
 import ./flight { Flight }
 import ./logbook { Logbook }
 import ./logbook_file { Damage, LogbookFile }
+import ./plan { Plan }
 import ./play { Play }
 import ./timeline { Jump }
 import ./tours
@@ -18,6 +19,14 @@ pub data Results {
 }
 
 pub type Stage = menu | playing(Play) | ended(Results)
+
+spec fn Stage.plan(self) -> Plan? {
+  match self {
+    :menu => none
+    :playing(current) => current.flight.plan
+    :ended(results) => results.flight.plan
+  }
+}
 
 pub type App {
   pub stage: Stage = :menu,
@@ -41,6 +50,8 @@ pub fn App.open_best(edit self) {
 
 // Goes back to day 0, and keeps the plan.
 pub fn App.retry(edit self) {
+  claim identical(@stage.plan(), (old @stage).plan())
+
   start = match @stage {
     :menu => return
     :playing(current) => current.flight.at(0)
@@ -52,6 +63,8 @@ pub fn App.retry(edit self) {
 
 // Moves in time. From the results, the only way is back.
 pub fn App.jump(edit self, jump: Jump) {
+  claim identical(@stage.plan(), (old @stage).plan())
+
   if @stage is :ended(results) and jump is :previous(_) {
     @stage = :playing(Play.new(results.flight))
   }
@@ -62,6 +75,7 @@ pub fn App.jump(edit self, jump: Jump) {
 // Flies the rest of the plan, and shows the results.
 pub fn App.finish(edit self) {
   claim terminates
+  claim identical(@stage.plan(), (old @stage).plan())
   claim if old @stage is :playing(played) {
     @stage is :ended(results)
       and results.flight.is_over()
