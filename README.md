@@ -8,20 +8,34 @@ A game for the terminal. Skim planets closely enough to break your comet into pi
 It looks best in a terminal of at least 80 by 24, with color and a font that has braille.
 
 ## Playing
-Choose one of four tours. It starts paused, with a dotted forecast of the next 12 days, in which `*` is a split and `×` a crash. A body splits when the tide across it is over its strength, and smaller pieces need a closer pass. Only the leader, `@`, can steer, so aim the string before you break.
+Choose one of four tours. It starts paused, with a dotted forecast of the next 12 days, in which `*` is a split, `×` a crash and `◆` a burn. A body splits when the tide across it is over its strength, and smaller pieces need a closer pass. Only the leader, `@`, can steer, so aim the string before you break.
+
+A flight keeps each burn with its exact moment. That's its plan, which you can rewind, refine and fly again. Each burn fires as time passes it, and pushes whichever piece leads then. Jets counts the puffs that no burn uses.
 
 | Key | What it does |
 |-|-|
-| Arrows, or `w` `a` `s` `d` | Push the leader that way with one puff. Until time moves on, the opposite key takes a puff back |
+| Arrows, or `w` `a` `s` `d` | Add a puff to the burn at this moment. The opposite key takes one back |
 | Space | Go, or pause |
 | `f` | Fast forward |
 | `z` | Zoom in on the leader. In the results, give the whole screen to the picture |
-| `e` | Coast to the end of the tour |
-| `r`, `m` or Esc, `q` | Retry, go to the menu, quit |
+| `,` `.` | Pause at the previous or next tenth of a day |
+| `<` `>` | Pause at the previous or next whole day |
+| `[` `]` | Pause at the previous burn (or else day 0), or at the next |
+| `r` | Pause at day 0, and keep the plan |
+| `x` | Drop this moment's burn and all later ones |
+| `e` | Fly the rest of the plan, to the end of the tour |
+| Tab | In the results, show more of the burns |
+| Enter, `b` | In the menu, start with no plan, or with your best |
+| `m` or Esc, `q` | Go to the menu, quit |
 
-The results have a picture of every trail, and a tile for each fragment, with a `●` for each ring that it crossed and a `×` if it crashed.
+The results have a picture of every trail, and a tile for each fragment, with a `●` for each ring that it crossed and a `×` if it crashed. They list the burns, and mark any that never fired. `,` `<` `[` and `r` go back from there too.
 
 For a first flight, press Enter, then Up 16 times, Right 3 times and Space. That makes 24 pieces and scores 1140, which is silver.
+
+## The logbook
+When you finish a tour, its plan is saved if it's your first there or beats your best. The logbook is `$XDG_DATA_HOME/comets/logbook.json`, or `~/.local/share/comets/logbook.json` if that variable isn't set. `--logbook PATH` names another, in a folder that exists. Several games can share one.
+
+A missing logbook is an empty one. If it's unreadable, damaged or has a plan that the rules forbid, the game names it, exits with 1 and leaves it alone. If a save fails, the results say why. To try again, press `,` and then `e`, before you leave for the menu.
 
 ## What's proved
 These hold for any tour and any keys.
@@ -29,10 +43,12 @@ These hold for any tour and any keys.
 - No mass appears or vanishes. A body's pieces have whole-number masses that add up to its own.
 - A body splits only when its tide is over its strength, and nothing is left flying in a tide that's over its strength. One of mass 1 never splits.
 - In each tick, every flying body moves, and gets the prize of each ring that its move is found to cross. One that has crashed or split stays as it was.
-- Nothing gets a prize in any other way, so a new piece starts with none. No body scores twice at a ring, and a prize is kept through any split, burn or crash.
-- The puffs that are paid for are the ones that push the leader, once. They push no other body, and there are never more than the tour allows.
-- The forecast is the flight 12 days on, or at its end if that's sooner. If the jets are left alone, the flight comes to exactly that, at any pace or by coasting to the end.
-- Every tour ends. Each beat moves time on, time never passes the last day, and neither a tick nor coasting to the end can go on forever.
+- Nothing gets a prize in any other way, so a new piece starts with none. No body scores twice at a ring, and a prize is kept through any split, burn or crash, until you rewind past it.
+- A burn pushes the leader once, at its own moment, and no other body. A plan never has more puffs than the tour allows.
+- Two flights with the same plan have the same pieces, prizes and trails at each moment, and end alike, whatever the pace, the rewinds and the edits that led there. Moving in time never changes the plan. So rewinding earns no extra prize.
+- Any flight of a best plan ends with the score that the game holds for it, and only a higher score replaces it. That's the logbook in memory. Its file is only tested.
+- The forecast is the flight 12 days on, or at its end if that's sooner. If the plan is left alone, the flight comes to exactly that, at any pace or by skipping to the end.
+- Every tour ends. Each beat moves time on, time never passes the last day, and neither a tick nor skipping to the end can go on forever.
 - The scorecard lists each body that has scored, once, and its entries add up to the score. So does each ring's prize times the number of bodies that scored there.
 
 The proofs stop at the physics and at the screen. They use the game's own functions for a move, a tide, a strength, a crash and a crossing, and its own numbers, such as the 12 days, so a mistake in one of those would leave them true. They also don't rule out a panic.
@@ -44,5 +60,7 @@ A tide that isn't a finite number, an overflow or an index that's out of range c
 - Gravity, the sizes of a tide and a strength, hitting a planet, and finding whether a move crosses a ring.
 - Where a split puts the pieces, their order in the string, and that no ring is near enough to a planet for a split to put a piece beyond it.
 - Which way each key pushes, how hard a puff is, and when time slows.
-- All that's on the screen. Each number on the flight screen is compared with one worked out from the rules, the final sum with the tiles, and the forecast's dots and marks with where the bodies then go. On random flights, the forecast's marks are checked to be in sight, and the final picture to have each trail where its body went.
+- Which moment each time key goes to, and the list of burns.
+- The logbook's file: that a plan reads back, that a bad file is refused and left alone, and that no best is lost when games save at once or the power fails in a save.
+- All that's on the screen. Each number on the flight screen is compared with one worked out from the rules, the final sum with the tiles, and the forecast's dots and marks with where the bodies then go. On random flights, the marks for splits and crashes are checked to be in sight, and the final picture to have each trail where its body went.
 - That gold can be won on every tour, that coasting wins no medal, and that each tour keeps its best score.
