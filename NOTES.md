@@ -1,8 +1,8 @@
 # Notes
 
 ## Open questions about the spec
-- **Should the menu show a best that couldn't be saved?** Here it doesn't, since it shows "saved scores". The plan lasts until the player leaves for the menu, and finishing it again tries the save again.
-- **Is a logbook damaged if a plan in it doesn't score what's written beside it?** Here it is, so that a changed digit can't quietly lower a best. So a later change to the physics or to a tour has to bring old logbooks along.
+- **What should `u` do when the dropped burns no longer fit the tour's puffs?** That happens if their puffs have since been spent at other moments. Rule 4 outranks the ticket, so here `u` does nothing, as a jet key does with no puffs left. It still remembers the burns, and works once enough puffs are taken back with the opposite keys. Freeing them with `x` would forget the burns, since only the last `x` counts.
+- **What should `u` do when the burns that it puts back crash everything before the present moment?** The clock can't stay where that flight never gets to (rule 8). Here the burns go back, and the results appear at the crash, as after a jump past it.
 
 ## Rules that must always hold
 1. No ice appears or vanishes. The pieces' whole-number masses add up to their parent's, and each is at least 1.
@@ -14,6 +14,8 @@
 7. Every medal can be won, and none is won by doing nothing.
 8. The same plan always gives the same flight, whatever the pace, and however I went back and forth. Rewinding never earns an extra prize.
 9. A saved best, flown again, scores what the menu says. Only a higher score replaces it, even with two games open or one killed while saving.
+10. Dropping burns and at once pressing `u` leaves the plan just as it was.
+11. `u` never changes a burn at a moment where none was dropped.
 
 ## Other rules
 - Planets stand still, and bodies don't pull on each other or collide.
@@ -36,9 +38,14 @@
 - A moment is a tick, of which a day has 120. A plan has at most one burn at each, from day 0 to the tick before the tour's last. A burn's day is shown as the clock is, rounded down to a tenth.
 - The burn at the present moment hasn't fired yet. So one at the very moment that the last piece crashes is "not fired". A burn that never fires still uses its puffs, and is saved with the plan.
 - `r`, and going back from the results, turn off fast forward and the zoom. Other moves in time leave them as they are. `x` doesn't pause.
-- In the results, `.`, `>`, `]` and `x` do nothing.
+- `u` puts back all the burns of the last `x` that dropped any, or none of them. Each replaces any burn at its moment. Once they're back, `u` does nothing until more are dropped.
+- `u` leaves the clock, the pause, fast forward and the zoom as they are. If it puts back a burn in the past, the flight becomes what the new plan gives at the present moment.
+- Dropped burns are remembered through moves in time, `r` and the results. The menu forgets them, and the logbook never has them.
+- In the results, `.`, `>`, `]`, `x` and `u` do nothing. In the menu, `u` does nothing.
 - A tour is finished whenever its results appear, whichever key led there.
 - A game reads the logbook when it starts and whenever it finishes a tour, so that's when it learns of another game's bests.
+- The menu shows only saved bests. A plan whose save failed lasts until the player leaves for the menu.
 - A logbook is also damaged if it's an empty file, has a tour or a field that the game doesn't know, or has a tour twice.
+- So is one with a plan that doesn't score what's written beside it. A change to the physics or to a tour therefore has to bring old logbooks along.
 - A logbook that's a pipe or a device counts as unreadable. With no `--logbook`, and neither XDG_DATA_HOME nor HOME set, the game refuses to start.
 - A save fails if the logbook has been damaged since the game started, if another game holds it for 2 seconds, or if the folder of a `--logbook` path is missing. Only the default logbook's folder is made.
