@@ -46,6 +46,7 @@ pub fn show(edit current: Play) {
     ("z", "zoom"),
     ("e", "end"),
     ("r", "day 0"),
+    ("u", "undrop"),
     ("m", "menu"),
     ("q", "quit"),
   ])
@@ -55,6 +56,7 @@ pub fn show(edit current: Play) {
   }
 
   if ui.is_pressed(:char('x')) { current.drop_burns() }
+  if ui.is_pressed(:char('u')) { current.put_back_burns() }
   if ui.is_pressed(:char(' ')) { current.is_paused = not current.is_paused }
   if ui.is_pressed(:char('f')) { current.is_fast = not current.is_fast }
   if ui.is_pressed(:char('z')) { current.is_close_up = not current.is_close_up }

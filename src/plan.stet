@@ -63,3 +63,14 @@ pub fn Plan.drop_from(edit self, first: Int) {
 
   @burns.retain((tick, _) => tick < first)
 }
+
+// Returns the burns that `drop_from` would drop.
+pub fn Plan.burns_from(self, first: Int) -> Plan {
+  Plan { burns: @burns.filter((tick, _) => tick >= first) }
+}
+
+// Returns this plan with another's burns too. Where both have one at a tick, the other's is kept.
+pub fn Plan.overlaid_with(take self, other: Plan) -> Plan {
+  for tick, burn in other.burns { @set(tick, burn) }
+  self
+}

@@ -1,5 +1,6 @@
 // A flight as the player sees it: paused or running, and at what pace.
 import ./flight { Direction, Flight }
+import ./plan { Plan }
 import ./space
 import ./timeline { Jump }
 
@@ -22,6 +23,8 @@ pub type Play {
   pub readonly flight: Flight,
   // The flight as it will be if the plan is left alone.
   pub readonly forecast: Flight,
+  // The burns that were last dropped, until they're put back.
+  pub readonly dropped: Plan = Plan.new(),
   pub is_paused: Bool = true,
   pub is_fast: Bool = false,
   pub is_close_up: Bool = false,
@@ -60,8 +63,24 @@ pub fn Play.fire(edit self, direction: Direction) {
 }
 
 pub fn Play.drop_burns(edit self) {
+  dropped = @flight.plan.burns_from(@flight.tick)
+  if dropped.burns.is_empty() { return }
+
+  @dropped = dropped
   @flight.drop_burns()
   @forecast = look_ahead(@flight)
+}
+
+// Puts back all the dropped burns, or none if the plan would then have too many puffs.
+pub fn Play.put_back_burns(edit self) {
+  if @dropped.burns.is_empty() { return }
+  plan = @flight.plan.overlaid_with(@dropped)
+  if not plan.is_allowed_on(@flight.tour) { return }
+
+  // Some may be in the past by now, so the plan is flown again from day 0. It may end sooner.
+  @flight = Flight.new(@flight.tour, plan).at(@flight.tick)
+  @forecast = look_ahead(@flight)
+  @dropped = Plan.new()
 }
 
 pub fn Play.jump(edit self, jump: Jump) {

@@ -63,6 +63,13 @@ fn flying() -> Game {
   game
 }
 
+// Has the first tour paused at day 0, with its gold flight planned.
+fn planned() -> Game {
+  var game = flying()
+  _ = game.press(gold_keys + "r")
+  game
+}
+
 test "a tour starts paused, and shows the comet's strength" {
   var game = flying()
   screen = game.wait(5)
@@ -306,6 +313,72 @@ test "x drops the present burn and all later ones" {
   expect screen.contains("Jets 30 ") and screen.contains("1 piece flying and +0 points")
 }
 
+test "u puts back the burns that x dropped, and the forecast follows" {
+  var game = planned()
+  var screen = game.press("x")
+  expect screen.contains("Jets 30 ") and screen.contains("1 piece flying and +0 points")
+  screen = game.press("u")
+  expect screen.contains("Jets 0 ↑14 ") and screen.contains("24 pieces flying and +270 points")
+  expect game.press("e").starts_with(gold_heading)
+}
+
+test "an x that drops nothing doesn't count" {
+  var game = planned()
+  expect game.press("]xx").contains("Jets 16 ")
+  screen = game.press("u")
+  expect screen.contains("Day 6.0/27   Score 30   Jets 0 →7 ↑5   PAUSED")
+  expect screen.contains("24 pieces flying and +720 points")
+}
+
+test "only the last x is remembered" {
+  var game = planned()
+  screen = game.press("]]x[xu")
+  expect screen.contains("Jets 4 →7 ↑5 ") and screen.contains("Next    no burn")
+  expect game.press("u") == screen
+  expect game.press("e").contains("Final score 1330 ")
+}
+
+test "a burn that's put back replaces the one at its moment, and only once" {
+  var game = planned()
+  expect game.press("]]x" + right + right).contains("Jets 2 →2 ")
+  expect game.press("u").contains("Jets 0 ←3 ↑1 ")
+  screen = game.press(right)
+  expect screen.contains("Jets 1 ←2 ↑1 ") and game.press("u") == screen
+}
+
+test "u keeps the burns at other moments" {
+  var game = flying()
+  var screen = game.press(up.repeat(14) + ">>>>>>" + right.repeat(7) + "x<" + up + up)
+  expect screen.contains("Day 5.0/27 ") and screen.contains("Jets 14 ↑2 ")
+  screen = game.press("u")
+  expect screen.contains("Jets 7 ↑2 ") and screen.contains("Next  ◆ →7 on day 6.0 ")
+  expect game.press("e").contains("Final score 1250 = 10×23 + 20×15 + 30×24")
+}
+
+test "u leaves the clock, the pause, fast forward and the zoom alone, even for burns in the past" {
+  keys = ">".repeat(9) + each("", " ") + each("", "f") + each("", "z")
+  var game = planned(), undropped = planned()
+  _ = (game.press("x" + keys), undropped.press(keys))
+  expect game.wait(1) != undropped.wait(1)
+  expect game.press("u") == undropped.press("")
+  expect game.wait(2) == undropped.wait(2)
+}
+
+test "u does nothing while the dropped burns need too many puffs, and works once they fit" {
+  var game = planned()
+  screen = game.press("]x>" + up)
+  expect screen.contains("Jets 15 ↑1 ") and game.press("u") == screen
+  expect game.press(down + "u").contains("Day 7.0/27   Score 30   Jets 0   PAUSED")
+  expect game.press("e").starts_with(gold_heading)
+}
+
+test "if the burns that u puts back have crashed everything by now, the results appear" {
+  var game = flying()
+  expect game.press(doomed_keys + "x" + ">".repeat(9)).contains("Day 9.0/27 ")
+  expect game.press("u") == flying().press(doomed_keys + "e")
+  expect game.press(",").contains("Day 6.4/27   Score 30   Jets 6   PAUSED")
+}
+
 test "a jump past a crash shows the results, and going back undoes the crash" {
   var game = flying()
   expect game.press(doomed_keys).contains("Jets 6 ↑20")
@@ -359,11 +432,12 @@ test "the flight shows the next burn, and marks those that the forecast reaches"
 }
 
 test "at 80 by 24, a flight has every key's help beside the longest burn, and 18 rows of sky" {
-  rows = flying().press(">".repeat(12) + "dw".repeat(15) + "r").lines().map(row => Text(row))
+  (keys, action) = each(("r", "go"), ("r ", "pause"))
+  rows = flying().press(">".repeat(12) + "dw".repeat(15) + keys).lines().map(row => Text(row))
   expect rows[19].starts_with("Leader")
   expect rows[22..] == [
     "Next  ◆ →15 ↑15 on day 12.0   , . ±0.1 day  < > ±1 day  [ ] to burn  x drop rest",
-    "←↑↓→ jets  space go  f fast  z zoom  e end  r day 0  m menu  q quit",
+    "←↑↓→ jets  space {action}  f fast  z zoom  e end  r day 0  u undrop  m menu  q quit",
   ]
 }
 
