@@ -12,6 +12,8 @@ import ./tours
 // burns has been paged on, and it starts again after its last page.
 pub data Results {
   flight: Flight,
+  // The dropped burns are kept for when the player goes back.
+  dropped: Plan = Plan.new(),
   selected: Size = 0,
   page_turns: Size = 0,
   shows_scorecard: Bool = true,
@@ -54,11 +56,11 @@ pub fn App.retry(edit self) {
 
   start = match @stage {
     :menu => return
-    :playing(current) => current.flight.at(0)
-    :ended(results) => results.flight.at(0)
+    :playing(current) => Play.new(current.flight.at(0), current.dropped)
+    :ended(results) => Play.new(results.flight.at(0), results.dropped)
   }
 
-  @stage = :playing(Play.new(start))
+  @stage = :playing(start)
 }
 
 // Moves in time. From the results, the only way is back.
@@ -66,7 +68,7 @@ pub fn App.jump(edit self, jump: Jump) {
   claim identical(@stage.plan(), (old @stage).plan())
 
   if @stage is :ended(results) and jump is :previous(_) {
-    @stage = :playing(Play.new(results.flight))
+    @stage = :playing(Play.new(results.flight, results.dropped))
   }
 
   if edit @stage is :playing(current) { current.jump(jump) }
@@ -85,7 +87,7 @@ pub fn App.finish(edit self) {
   :playing(current) = @stage else return
   var flight = current.flight
   flight.coast_to_end()
-  @stage = :ended(Results { flight })
+  @stage = :ended(Results { flight, dropped: current.dropped })
 }
 
 // Saves the results' plan if it's a new best. If that fails, the results say why.

@@ -48,7 +48,9 @@ fn look_ahead(flight: Flight) -> Flight {
 }
 
 // Takes up a flight where it is, paused.
-pub fn Play.new(take flight: Flight) -> Play { Play { forecast: look_ahead(flight), flight } }
+pub fn Play.new(take flight: Flight, take dropped: Plan = Plan.new()) -> Play {
+  Play { forecast: look_ahead(flight), flight, dropped }
+}
 
 fn Play.pace(self) -> Pace {
   if @is_fast { return :fast }

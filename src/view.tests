@@ -379,6 +379,34 @@ test "if the burns that u puts back have crashed everything by now, the results 
   expect game.press(",").contains("Day 6.4/27   Score 30   Jets 6   PAUSED")
 }
 
+test "u does nothing in the results, and works again after r" {
+  var game = planned()
+  ended = game.press("]]xe")
+  expect ended.contains("Final score 1330 ") and game.press("u") == ended
+  expect game.press("ru").contains("Jets 0 ↑14 ")
+  expect game.press("e").starts_with(gold_heading)
+}
+
+test "dropped burns are remembered through r, and every way to and from the results" {
+  keys = each("r", "e,", "e<", "e[", ">".repeat(21) + ",")
+  expect planned().press("]]x" + keys + "ue").starts_with(gold_heading)
+}
+
+test "the menu forgets dropped burns, and u does nothing there" {
+  var game = planned()
+  menu = game.press("xm")
+  expect game.press("u") == menu
+  screen = game.press("\ru")
+  expect screen.contains("Jets 30 ") and screen.contains("Next    no burn")
+}
+
+test "dropped burns aren't saved with a best plan" {
+  var game = planned()
+  _ = game.press("]]xem")
+  expect game.press("bu").contains("Jets 4 ↑14 ")
+  expect Game.new().press("bue").contains("Final score 1330 ")
+}
+
 test "a jump past a crash shows the results, and going back undoes the crash" {
   var game = flying()
   expect game.press(doomed_keys).contains("Jets 6 ↑20")
