@@ -1,3 +1,4 @@
+import ./plan { Burn }
 import ./samples { Outing, sample_tour }
 
 test "the forecast comes true" {
@@ -32,7 +33,20 @@ test "time slows just while the leader's tide is 45 or more" {
   expect tides.has(44) and tides.has(45)
 }
 
-type Action = fire(Direction) | drop_burns | jump(Jump) | beat(is_fast: Bool)
+type Action = fire(Direction) | drop_burns | put_back_burns | jump(Jump) | beat(is_fast: Bool)
+
+fn Play.act(edit self, action: Action) {
+  match action {
+    :fire(direction) => @fire(direction)
+    :drop_burns => @drop_burns()
+    :put_back_burns => @put_back_burns()
+    :jump(jump) => @jump(jump)
+    :beat(is_fast) => {
+      @is_fast = is_fast
+      @run_beat()
+    }
+  }
+}
 
 test "however the player goes back and forth, it's the flight that its plan gives in one go" (
   outing: Outing,
@@ -44,15 +58,7 @@ test "however the player goes back and forth, it's the flight that its plan give
   var current = Play.new(ended.at(start % (ended.tick + 1)))
   for action in actions.first_items(12) {
     before = copy current.flight
-    match action {
-      :fire(direction) => current.fire(direction)
-      :drop_burns => current.drop_burns()
-      :jump(jump) => current.jump(jump)
-      :beat(is_fast) => {
-        current.is_fast = is_fast
-        current.run_beat()
-      }
-    }
+    current.act(action)
 
     plan = current.flight.plan
     if action is :jump(_) | :beat(_) { expect plan == before.plan }
@@ -62,4 +68,44 @@ test "however the player goes back and forth, it's the flight that its plan give
   var straight = Flight.new(ended.tour, current.flight.plan)
   straight.advance(current.flight.tick)
   expect current.flight == straight
+}
+
+type Puffs = Int where 0 <= it <= 20
+
+// It spends many puffs at a time, so that the dropped burns often no longer fit.
+type Detour { jump: Jump, direction: Direction, puffs: Puffs, then: Action }
+
+fn Detour.actions(self) -> List<Action> {
+  [Action.jump(@jump)] + List.filled(@puffs, Action.fire(@direction)) + [@then]
+}
+
+test "u gives the plan that a plain model does, whatever came between it and x" (
+  outing: Outing,
+  start: u8,
+  detours: List<Detour>,
+) {
+  set_time_limit(120s)
+  ended = outing.fly(_ => {})
+  var current = Play.new(ended.at(start)), remembered = List<(Int, Burn)>()
+  between = detours.first_items(3).flat_map(detour => detour.actions())
+  for action in [Action.drop_burns] + between + [Action.put_back_burns] {
+    before = copy current.flight
+    current.act(action)
+    if action is :drop_burns {
+      lost = before.plan.burns.map((tick, burn) => (tick, burn)).filter(at => at.0 >= before.tick)
+      if not lost.is_empty() { remembered = lost }
+    }
+
+    if action is not :put_back_burns { continue }
+    var burns = copy before.plan.burns
+    for (tick, burn) in remembered { burns[tick] = burn }
+    if burns.values().sum(burn => burn.x.abs() + burn.y.abs()) > ended.tour.puffs {
+      expect current.flight == before
+      continue
+    }
+
+    remembered.clear()
+    expect current.flight.plan.burns == burns
+    expect current.flight.tick == before.tick or current.flight.flying_count() == 0
+  }
 }
