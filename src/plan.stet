@@ -36,6 +36,20 @@ pub spec fn Plan.fits(self, tour: Tour) -> Bool {
     and every tick, _ in @burns { 0 <= tick < tour.days * space.ticks_per_day }
 }
 
+// The order in which the burns were made doesn't matter.
+pub proof fn same_burns_same_plan(one: Plan, other: Plan) {
+  require every at: Int { one.burn_at(at) == other.burn_at(at) }
+  claim one == other and one.total_puffs() == other.total_puffs()
+
+  prove every at: Int { one.burns.get(at) == other.burns.get(at) } by {
+    prove one.burn_at(at) == other.burn_at(at)
+  }
+
+  prove one.burns == other.burns
+
+  permutation_of_equal_maps(one.burns, other.burns)
+}
+
 pub fn Plan.puffs(self) -> Int {
   claim result == @total_puffs()
 
@@ -66,11 +80,20 @@ pub fn Plan.drop_from(edit self, first: Int) {
 
 // Returns the burns that `drop_from` would drop.
 pub fn Plan.burns_from(self, first: Int) -> Plan {
+  claim every at: Int {
+    result.burn_at(at) == if at < first { Burn {} } else { @burn_at(at) }
+  }
+
   Plan { burns: @burns.filter((tick, _) => tick >= first) }
 }
 
 // Returns this plan with another's burns too. Where both have one at a tick, the other's is kept.
 pub fn Plan.overlaid_with(take self, other: Plan) -> Plan {
+  claim every at: Int {
+    result.burn_at(at)
+      == if other.burns.has(at) { other.burn_at(at) } else { (old self).burn_at(at) }
+  }
+
   for tick, burn in other.burns { @set(tick, burn) }
   self
 }

@@ -1,6 +1,6 @@
 // A flight as the player sees it: paused or running, and at what pace.
 import ./flight { Direction, Flight }
-import ./plan { Plan }
+import ./plan { Burn, Plan }
 import ./space
 import ./timeline { Jump }
 
@@ -65,6 +65,16 @@ pub fn Play.fire(edit self, direction: Direction) {
 }
 
 pub fn Play.drop_burns(edit self) {
+  // It remembers just the burns that it drops. If there are none, nothing changes.
+  claim if any tick, _ in old @flight.plan.burns { tick >= old @flight.tick } {
+    every tick: Int {
+      @dropped.burn_at(tick)
+        == if tick < old @flight.tick { Burn {} } else { (old @flight.plan).burn_at(tick) }
+    }
+  } else {
+    identical(self, old self)
+  }
+
   dropped = @flight.plan.burns_from(@flight.tick)
   if dropped.burns.is_empty() { return }
 
@@ -75,6 +85,34 @@ pub fn Play.drop_burns(edit self) {
 
 // Puts back all the dropped burns, or none if the plan would then have too many puffs.
 pub fn Play.put_back_burns(edit self) {
+  // It never changes a burn at a moment where none was dropped.
+  claim every tick: Int {
+    if not (old @dropped).burns.has(tick) {
+      @flight.plan.burn_at(tick) == (old @flight.plan).burn_at(tick)
+    }
+  }
+
+  // If they fit, each goes back to its own moment and is forgotten. If not, nothing changes.
+  claim if (old @flight.plan).overlaid_with(old @dropped).fits(old @flight.tour) {
+    @dropped.burns.is_empty() and every tick: Int {
+      if (old @dropped).burns.has(tick) {
+        @flight.plan.burn_at(tick) == (old @dropped).burn_at(tick)
+      }
+    }
+  } else {
+    identical(self, old self)
+  }
+
+  // The clock stays where it is, unless the flight now ends before that.
+  claim @flight.tick == old @flight.tick or (@flight.tick < old @flight.tick and @flight.is_over())
+  claim identical(@flight.tour, old @flight.tour)
+  claim identical(self, Play {
+    ..old self,
+    flight: @flight,
+    forecast: @forecast,
+    dropped: @dropped,
+  })
+
   if @dropped.burns.is_empty() { return }
   plan = @flight.plan.overlaid_with(@dropped)
   if not plan.is_allowed_on(@flight.tour) { return }
@@ -83,6 +121,20 @@ pub fn Play.put_back_burns(edit self) {
   @flight = Flight.new(@flight.tour, plan).at(@flight.tick)
   @forecast = look_ahead(@flight)
   @dropped = Plan.new()
+}
+
+// Dropping burns and at once putting them back leaves the plan just as it was. Only the prover uses
+// this, which isn't a lemma since those can't call a function that edits.
+pub fn put_back_undoes_drop(current: Play) -> Bool {
+  require any tick, _ in current.flight.plan.burns { tick >= current.flight.tick }
+  claim result
+
+  var next = current
+  next.drop_burns()
+  proof plan.same_burns_same_plan(next.flight.plan.overlaid_with(next.dropped), current.flight.plan)
+  next.put_back_burns()
+  proof plan.same_burns_same_plan(next.flight.plan, current.flight.plan)
+  next.flight.plan == current.flight.plan
 }
 
 pub fn Play.jump(edit self, jump: Jump) {
