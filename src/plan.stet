@@ -41,12 +41,6 @@ pub proof fn same_burns_same_plan(one: Plan, other: Plan) {
   require every at: Int { one.burn_at(at) == other.burn_at(at) }
   claim one == other and one.total_puffs() == other.total_puffs()
 
-  prove every at: Int { one.burns.get(at) == other.burns.get(at) } by {
-    prove one.burn_at(at) == other.burn_at(at)
-  }
-
-  prove one.burns == other.burns
-
   permutation_of_equal_maps(one.burns, other.burns)
 }
 
