@@ -23,10 +23,13 @@ A flight keeps each burn with its exact moment. That's its plan, which you can r
 | `[` `]` | Pause at the previous burn (or else day 0), or at the next |
 | `r` | Pause at day 0, and keep the plan |
 | `x` | Drop this moment's burn and all later ones |
+| `u` | Put back the burns that the last `x` dropped, in place of any at the same moments |
 | `e` | Fly the rest of the plan, to the end of the tour |
 | Tab | In the results, show more of the burns |
 | Enter, `b` | In the menu, start with no plan, or with your best |
 | `m` or Esc, `q` | Go to the menu, quit |
+
+Dropped burns are remembered until you put them back, drop others or go to the menu. If you've since spent their puffs at other moments, `u` does nothing until you take enough back with the opposite keys. Don't use `x` for that, since only the last `x` is remembered. If the burns that you put back would have crashed everything by now, the results appear.
 
 The results have a picture of every trail, and a tile for each fragment, with a `●` for each ring that it crossed and a `×` if it crashed. They list the burns, and mark any that never fired. `,` `<` `[` and `r` go back from there too.
 
@@ -43,8 +46,9 @@ These hold for any tour and any keys.
 - No mass appears or vanishes. A body's pieces have whole-number masses that add up to its own.
 - A body splits only when its tide is over its strength, and nothing is left flying in a tide that's over its strength. One of mass 1 never splits.
 - In each tick, every flying body moves, and gets the prize of each ring that its move is found to cross. One that has crashed or split stays as it was.
-- Nothing gets a prize in any other way, so a new piece starts with none. No body scores twice at a ring, and a prize is kept through any split, burn or crash, until you rewind past it.
+- Nothing gets a prize in any other way, so a new piece starts with none. No body scores twice at a ring, and a prize is kept through any split, burn or crash, until you rewind past it or put back an earlier burn.
 - A burn pushes the leader once, at its own moment, and no other body. A plan never has more puffs than the tour allows.
+- Dropping burns and at once putting them back leaves the plan just as it was. Putting them back never changes a burn at a moment where none was dropped. They all go back if the plan then fits the tour, and otherwise nothing changes. The clock stays where it is, unless the flight now ends sooner.
 - Two flights with the same plan have the same pieces, prizes and trails at each moment, and end alike, whatever the pace, the rewinds and the edits that led there. Moving in time never changes the plan. So rewinding earns no extra prize.
 - Any flight of a best plan ends with the score that the game holds for it, and only a higher score replaces it. That's the logbook in memory. Its file is only tested.
 - The forecast is the flight 12 days on, or at its end if that's sooner. If the plan is left alone, the flight comes to exactly that, at any pace or by skipping to the end.
@@ -61,6 +65,7 @@ A tide that isn't a finite number, an overflow or an index that's out of range c
 - Where a split puts the pieces, their order in the string, and that no ring is near enough to a planet for a split to put a piece beyond it.
 - Which way each key pushes, how hard a puff is, and when time slows.
 - Which moment each time key goes to, and the list of burns.
+- That dropped burns are remembered through moves in time and the results, forgotten in the menu, and never saved.
 - The logbook's file: that a plan reads back, that a bad file is refused and left alone, and that no best is lost when games save at once or the power fails in a save.
 - All that's on the screen. Each number on the flight screen is compared with one worked out from the rules, the final sum with the tiles, and the forecast's dots and marks with where the bodies then go. On random flights, the marks for splits and crashes are checked to be in sight, and the final picture to have each trail where its body went.
 - That gold can be won on every tour, that coasting wins no medal, and that each tour keeps its best score.
