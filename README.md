@@ -41,21 +41,23 @@ When you finish a tour, its plan is saved if it's your first there or beats your
 A missing logbook is an empty one. If it's unreadable, damaged or has a plan that the rules forbid, the game names it, exits with 1 and leaves it alone. If a save fails, the results say why. To try again, press `,` and then `e`, before you leave for the menu.
 
 ## What's proved
-These hold for any tour and any keys.
+These hold for any tour and any plan. A body is the comet or a piece of it, and time moves in ticks, 120 to a day.
 
 - No mass appears or vanishes. A body's pieces have whole-number masses that add up to its own.
 - A body splits only when its tide is over its strength, and nothing is left flying in a tide that's over its strength. One of mass 1 never splits.
 - In each tick, every flying body moves, and gets the prize of each ring that its move is found to cross. One that has crashed or split stays as it was.
 - Nothing gets a prize in any other way, so a new piece starts with none. No body scores twice at a ring, and a prize is kept through any split, burn or crash, until you rewind past it or put back an earlier burn.
 - A burn pushes the leader once, at its own moment, and no other body. A plan never has more puffs than the tour allows.
-- Dropping burns and at once putting them back leaves the plan just as it was. Putting them back never changes a burn at a moment where none was dropped. They all go back if the plan then fits the tour, and otherwise nothing changes. The clock stays where it is, unless the flight now ends sooner.
+- Dropping burns and at once putting them back leaves the plan just as it was.
+- Putting burns back restores all that are remembered, or changes nothing if that would take too many puffs. It changes no burn at another moment, and the clock stays where it is unless the flight now ends sooner. That the right burns are still remembered after other keys is only tested.
 - Two flights with the same plan have the same pieces, prizes and trails at each moment, and end alike, whatever the pace, the rewinds and the edits that led there. Moving in time never changes the plan. So rewinding earns no extra prize.
-- Any flight of a best plan ends with the score that the game holds for it, and only a higher score replaces it. That's the logbook in memory. Its file is only tested.
+- A best plan, flown again, ends with the score that's listed for it.
+- A new plan replaces a best only if it scores more. That the old best is still there to compare with is only tested: the game rereads the logbook's file after each tour, and forgets any best that's no longer in it.
 - The forecast is the flight 12 days on, or at its end if that's sooner. If the plan is left alone, the flight comes to exactly that, at any pace or by skipping to the end.
-- Every tour ends. Each beat moves time on, time never passes the last day, and neither a tick nor skipping to the end can go on forever.
-- The scorecard lists each body that has scored, once, and its entries add up to the score. So does each ring's prize times the number of bodies that scored there.
+- Every tour ends, whether you let it run or skip to the end. A running flight always moves on, and never passes the last day.
+- The scorecard lists each body that has scored, once, and its entries add up to the score. You get the same total from each ring's prize times the number of bodies that scored there.
 
-The proofs stop at the physics and at the screen. They use the game's own functions for a move, a tide, a strength, a crash and a crossing, and its own numbers, such as the 12 days, so a mistake in one of those would leave them true. They also don't rule out a panic.
+The proofs don't cover the physics, the keys, the screen or the logbook's file. They trust the game's own way of working out a move, a tide, a strength, a crash and a crossing, and its own numbers, such as the 12 days. A mistake in one of those would leave them true. They also don't rule out a panic.
 
 ## What's checked as it runs
 A tide that isn't a finite number, an overflow or an index that's out of range causes a panic, and not a wrong answer. Random flights on the four tours are tested to cause none.
@@ -65,7 +67,8 @@ A tide that isn't a finite number, an overflow or an index that's out of range c
 - Where a split puts the pieces, their order in the string, and that no ring is near enough to a planet for a split to put a piece beyond it.
 - Which way each key pushes, how hard a puff is, and when time slows.
 - Which moment each time key goes to, and the list of burns.
-- That dropped burns are remembered through moves in time and the results, forgotten in the menu, and never saved.
+- That dropped burns are remembered through new burns, moves in time and the results, forgotten in the menu, and never saved.
+- That finishing a tour saves its plan, and that `b` opens the saved one.
 - The logbook's file: that a plan reads back, that a bad file is refused and left alone, and that no best is lost when games save at once or the power fails in a save.
 - All that's on the screen. Each number on the flight screen is compared with one worked out from the rules, the final sum with the tiles, and the forecast's dots and marks with where the bodies then go. On random flights, the marks for splits and crashes are checked to be in sight, and the final picture to have each trail where its body went.
 - That gold can be won on every tour, that coasting wins no medal, and that each tour keeps its best score.
