@@ -1,4 +1,5 @@
 // A Session runs the view with no terminal.
+import io
 import system { FakeDisk, FakeLog }
 import ./logbook_file { LogbookFile }
 import ./play
@@ -541,6 +542,28 @@ test "a logbook that's damaged during play fails the save, and is left alone" {
   Fs.files["book"] = copy "comet".bytes
   expect game.press("e").contains("Save failed: it's damaged, or isn't a logbook")
   expect Fs.files["book"] == "comet".bytes
+}
+
+test "a best outlives a logbook that goes missing during play" {
+  _ = flying().press(gold_keys + "e")
+  var game = Game.new()
+  io.remove("book")
+  expect game.press("\r" + up.repeat(14) + "e").contains("Final score 950 ")
+  expect game.press("m").contains("best 1380 ") and Game.new().press("").contains("best 1380 ")
+  expect Game.new().press("be").starts_with(gold_heading)
+}
+
+test "finishing any tour saves a best that the logbook now has a lower score for" {
+  _ = flying().press(up.repeat(14) + "e")
+  older = io.read("book")
+  _ = flying().press(gold_keys + "e")
+  var game = Game.new()
+  io.save("book", older)
+  expect game.press(down + "\re").starts_with("Figure of Eight   Final score 80 ")
+  for menu in [game.press("m"), Game.new().press("")] {
+    expect menu.contains("First Skim        1 planet    best 1380 ")
+    expect menu.contains("Figure of Eight   2 planets   best 80 ")
+  }
 }
 
 test "any keys work on a screen of any size" (columns: Side, rows: Side, choices: List<u8>) {
