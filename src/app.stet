@@ -38,6 +38,8 @@ pub type App {
   pub readonly logbook: Logbook,
   file: LogbookFile,
 }
+  // Only a higher score replaces a best that it has listed, whatever happens to the file.
+  claim every method { @logbook.keeps_bests_of(old @logbook) }
 
 pub fn App.open(take file: LogbookFile) -> App { App { logbook: file.load(), file } }
 

@@ -12,12 +12,14 @@ pub type Logbook { pub readonly bests: Map<Size, Best> = Map() }
   // listed.
   claim every tour, best in @bests { tour < tours.all.size and best.is_true_of(tours.all[tour]) }
 
-  // No best is lost, and only a higher score replaces one.
-  claim every method {
-    every tour, was in old @bests {
-      @bests.get(tour) is some(now) and (identical(now, was) or now.score > was.score)
-    }
+  claim every method { @keeps_bests_of(old self) }
+
+// Says that no best has been lost, and that only a higher score has replaced one.
+pub spec fn Logbook.keeps_bests_of(self, before: Logbook) -> Bool {
+  every tour, was in before.bests {
+    @bests.get(tour) is some(now) and (identical(now, was) or now.score > was.score)
   }
+}
 
 spec fn Best.is_true_of(self, tour: Tour) -> Bool {
   @plan.fits(tour) and every flown: Flight {
