@@ -16,6 +16,7 @@
 9. A saved best, flown again, scores what the menu says. Only a higher score replaces it, even with two games open or one killed while saving.
 10. Dropping burns and at once pressing `u` leaves the plan just as it was.
 11. `u` never changes a burn at a moment where none was dropped.
+12. While a game is open, only a higher score replaces a best that it has listed, whatever happens to the logbook meanwhile.
 
 ## Other rules
 - Planets stand still, and bodies don't pull on each other or collide.
@@ -44,7 +45,8 @@
 - In the results, `.`, `>`, `]`, `x` and `u` do nothing. In the menu, `u` does nothing.
 - A tour is finished whenever its results appear, whichever key led there.
 - A game reads the logbook when it starts and whenever it finishes a tour, so that's when it learns of another game's bests.
-- The menu shows only saved bests. A plan whose save failed lasts until the player leaves for the menu.
+- Where the logbook has another plan with the same score as a listed best, the logbook keeps its plan, and by rule 12 the open game keeps its own.
+- The menu shows only bests that the game has read or saved, including those that it read in a save that then failed. A plan whose save failed lasts until the player leaves for the menu.
 - A logbook is also damaged if it's an empty file, has a tour or a field that the game doesn't know, or has a tour twice.
 - So is one with a plan that doesn't score what's written beside it. A change to the physics or to a tour therefore has to bring old logbooks along.
 - A logbook that's a pipe or a device counts as unreadable. With no `--logbook`, and neither XDG_DATA_HOME nor HOME set, the game refuses to start.

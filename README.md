@@ -38,6 +38,8 @@ For a first flight, press Enter, then Up 16 times, Right 3 times and Space. That
 ## The logbook
 When you finish a tour, its plan is saved if it's your first there or beats your best. The logbook is `$XDG_DATA_HOME/comets/logbook.json`, or `~/.local/share/comets/logbook.json` if that variable isn't set. `--logbook PATH` names another, in a folder that exists. Several games can share one.
 
+An open game keeps every best that it has read or saved. When you finish any tour, it saves those that the logbook lacks or has a lower score for. On a tie, the logbook's plan stays. So to start afresh, quit every game before you delete the logbook.
+
 A missing logbook is an empty one. If it's unreadable, damaged or has a plan that the rules forbid, the game names it, exits with 1 and leaves it alone. If a save fails, the results say why. To try again, press `,` and then `e`, before you leave for the menu.
 
 ## What's proved
@@ -52,7 +54,7 @@ These hold for any tour and any plan. A body is the comet or a piece of it, and 
 - Putting burns back restores all that are remembered, or changes nothing if that would take too many puffs. It changes no burn at another moment, and the clock stays where it is unless the flight now ends sooner. That the right burns are still remembered after other keys is only tested.
 - Two flights with the same plan have the same pieces, prizes and trails at each moment, and end alike, whatever the pace, the rewinds and the edits that led there. Moving in time never changes the plan. So rewinding earns no extra prize.
 - A best plan, flown again, ends with the score that's listed for it.
-- A new plan replaces a best only if it scores more. That the old best is still there to compare with is only tested: the game rereads the logbook's file after each tour, and forgets any best that's no longer in it.
+- While a game is open, it keeps each best that it has listed until one that scores more replaces it, whatever happens to the logbook's file, and even if a save fails. That it lists all that it reads or saves is only tested, and so is what it writes to the file.
 - The forecast is the flight 12 days on, or at its end if that's sooner. If the plan is left alone, the flight comes to exactly that, at any pace or by skipping to the end.
 - Every tour ends, whether you let it run or skip to the end. A running flight always moves on, and never passes the last day.
 - The scorecard lists each body that has scored, once, and its entries add up to the score. You get the same total from each ring's prize times the number of bodies that scored there.
@@ -69,6 +71,6 @@ A tide that isn't a finite number, an overflow or an index that's out of range c
 - Which moment each time key goes to, and the list of burns.
 - That dropped burns are remembered through new burns, moves in time and the results, forgotten in the menu, and never saved.
 - That finishing a tour saves its plan, and that `b` opens the saved one.
-- The logbook's file: that a plan reads back, that a bad file is refused and left alone, and that no best is lost when games save at once or the power fails in a save.
+- The logbook's file: that a plan reads back, that a bad file is refused and left alone, that bests it has lost are put back, and that no best is lost when games save at once or the power fails in a save.
 - All that's on the screen. Each number on the flight screen is compared with one worked out from the rules, the final sum with the tiles, and the forecast's dots and marks with where the bodies then go. On random flights, the marks for splits and crashes are checked to be in sight, and the final picture to have each trail where its body went.
 - That gold can be won on every tour, that coasting wins no medal, and that each tour keeps its best score.

@@ -34,7 +34,7 @@ pub type App {
   pub stage: Stage = :menu,
   // A position in `tours.all`.
   pub chosen: Size = 0,
-  // What the file had when it was last read or saved.
+  // The bests that this game has read or saved, which the file may since have lost.
   pub readonly logbook: Logbook,
   file: LogbookFile,
 }
@@ -92,16 +92,15 @@ pub fn App.finish(edit self) {
   @stage = :ended(Results { flight, dropped: current.dropped })
 }
 
-// Saves the results' plan if it's a new best. If that fails, the results say why.
+// Saves the results' plan if it's a new best, and any bests that the file has lost. If that fails,
+// the results say why.
 pub fn App.save(edit self) {
   if edit @stage is :ended(results) {
-    @logbook = @file.record(@chosen, results.flight.plan) catch e {
+    @file.record(edit @logbook, @chosen, results.flight.plan) catch e {
       results.save_failure = match e {
         Damage(damage) => "{damage.message}"
         io.Error(failure) => "{failure.reason}"
       }
-
-      return
     }
   }
 }

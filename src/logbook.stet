@@ -63,3 +63,20 @@ pub fn Logbook.record(edit self, tour: Size, plan: Plan) -> Bool {
   @bests[tour] = Best { plan, score }
   true
 }
+
+// Takes each of another logbook's bests that this one lacks or has a lower score for, and returns
+// whether there were any.
+pub fn Logbook.merge(edit self, other: Logbook) -> Bool {
+  claim every tour, offered in other.bests {
+    @bests.get(tour) is some(best) and best.score >= offered.score
+  }
+
+  var has_changed = false
+  for tour, offered in other.bests {
+    if @bests.get(tour) is some(best) and offered.score <= best.score { continue }
+    @bests[tour] = offered
+    has_changed = true
+  }
+
+  has_changed
+}

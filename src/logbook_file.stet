@@ -81,21 +81,31 @@ pub fn LogbookFile.load(self) -> Logbook {
 // How long a save waits for another game's. The screen stands still meanwhile.
 const longest_wait = 2s
 
-// Saves a plan if it's the tour's first or beats the best that's on disk, and returns what's there
-// afterward.
-pub fn LogbookFile.record(self, tour: Size, plan: Plan) -> Logbook {
+// Saves a plan if it's a new best, and any of the `known` bests that the file lacks or has a lower
+// score for. `known` gains all that's read or saved, so it has the plan only once that's on disk.
+pub fn LogbookFile.record(self, edit known: Logbook, tour: Size, plan: Plan) {
+  claim known.keeps_bests_of(old known)
+
   // With nothing to save, it doesn't matter whether the file can be written.
   var book = @load()
-  if not book.record(tour, plan) { return book }
+  if not catch_up(edit book, edit known, tour, plan) { return }
 
   if @own_folder is some(folder) { io.make_folders(folder) }
 
   // Another game may have saved since that look, so decide again while holding the file.
   io.update(@path, wait: longest_wait, contents => {
     book = if contents is some(saved) { decode(saved) } else { Logbook.new() }
-    _ = book.record(tour, plan)
+    _ = catch_up(edit book, edit known, tour, plan)
     encode(book)
   })
 
-  book
+  _ = known.merge(book)
+}
+
+// Gives the logbook that was just read and the known one each other's bests, and offers the plan to
+// the first. Returns whether that one changed, and so has to be saved.
+fn catch_up(edit found: Logbook, edit known: Logbook, tour: Size, plan: Plan) -> Bool {
+  _ = known.merge(found)
+  was_behind = found.merge(known)
+  found.record(tour, plan) or was_behind
 }

@@ -7,6 +7,13 @@ with Fs, Disk, FileInfo, FileControl = FakeDisk.new(), Log = FakeLog.new()
 
 fn file() -> LogbookFile { LogbookFile { path: "book" } }
 
+// Finishes a tour in a game that knows of no bests, and returns those that it knows afterward.
+fn finish(tour: Size, plan: Plan) -> Logbook {
+  var known = Logbook.new()
+  file().record(edit known, tour, plan)
+  known
+}
+
 // On First Skim, 8 puffs win bronze, 14 score 950, and 28 score nothing.
 fn braking(puffs: Int) -> Plan { opening("First Skim", 0, -puffs).plan }
 
@@ -18,14 +25,14 @@ fn with_burn(burn: Str) -> Text { holding(entry.replace("}]", "},{burn}]")) }
 
 test "a missing logbook is empty, and stays missing until there's something to save" {
   expect file().load().bests.is_empty() and not Fs.files.has("book")
-  expect file().record(0, braking(14)).bests[0].score == 950
+  expect finish(0, braking(14)).bests[0].score == 950
   expect io.read_text("book") == holding(entry)
 }
 
 test "any flight's plan reads back, with the score that it won" (outing: Outing) {
   flown = outing.fly(_ => {})
   tour = tours.all.find(flown.tour) else panic("it's a real tour")
-  _ = file().record(tour, flown.plan)
+  _ = finish(tour, flown.plan)
   expect file().load().bests[tour] == logbook.Best { plan: flown.plan, score: flown.score() }
 }
 
@@ -54,7 +61,7 @@ test "a bad logbook is refused, and never saved over" {
     io.save("book", contents)
     expect decode(contents) fails damage
     expect file().load() fails Damage(_)
-    expect file().record(1, Plan.new()) fails Damage(_)
+    expect finish(1, Plan.new()) fails Damage(_)
     expect io.read_text("book") == contents
   }
 }
@@ -76,8 +83,8 @@ test "a logbook that's cut short anywhere is refused" {
 test "a full disk fails a save, but only if there's something to save" {
   io.save("book", holding(entry))
   Fs.free_bytes = 0
-  expect file().record(0, braking(8)).bests[0].score == 950
-  expect file().record(1, Plan.new()) fails io.Error { reason: :full, .. }
+  expect finish(0, braking(8)).bests[0].score == 950
+  expect finish(1, Plan.new()) fails io.Error { reason: :full, .. }
   expect io.read_text("book") == holding(entry)
 }
 
@@ -85,7 +92,7 @@ test "games that save at the same time lose no best, whatever fails" {
   set_time_limit(120s)
   finishes: List<(Size, Plan)> = [(0, braking(14)), (0, braking(28)), (1, Plan.new())]
   scores = simulate(() => tasks.map(finishes, ((tour, plan)) => {
-    book = file().record(tour, plan) catch _ { return none }
+    book = finish(tour, plan) catch _ { return none }
     some(book.bests[tour].score)
   }))
 
@@ -95,11 +102,32 @@ test "games that save at the same time lose no best, whatever fails" {
   }
 }
 
+test "games that put back lost bests at the same time lose none, whatever fails" {
+  set_time_limit(120s)
+  var books = List<Logbook>()
+  for (tour, plan) in [(0, braking(14)), (0, braking(28)), (1, Plan.new())] {
+    books.push(finish(tour, plan))
+    io.remove("book")
+  }
+
+  outcomes = simulate(() => tasks.map(books, book => {
+    var known = book
+    file().record(edit known, 0, braking(29)) catch _ { return false }
+    true
+  }))
+
+  saved = file().load()
+  for at, is_saved in outcomes {
+    if not is_saved { continue }
+    for tour, best in books[at].bests { expect saved.bests[tour].score >= best.score }
+  }
+}
+
 test "a power cut at any point in a save leaves the old best or the new one" {
   (older, newer) = (braking(28), braking(14))
-  _ = file().record(0, older)
+  _ = finish(0, older)
   Disk.power_loss_after = each(0..12)
-  saved = some(file().record(0, newer)) catch _ { none }
+  saved = some(finish(0, newer)) catch _ { none }
   Disk.restart(each(0..6))
 
   plan = file().load().bests[0].plan

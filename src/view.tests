@@ -566,6 +566,18 @@ test "finishing any tour saves a best that the logbook now has a lower score for
   }
 }
 
+test "on a tie, the logbook keeps its plan and an open game keeps its own" {
+  _ = flying().press(up.repeat(29) + "e")
+  other = io.read("book")
+  io.remove("book")
+
+  var game = flying()
+  _ = game.press(up.repeat(28) + "em")
+  io.save("book", other)
+  expect game.press(down + "\rem" + up + "b").contains("Jets 2 ↑28 ")
+  expect Game.new().press("b").contains("Jets 1 ↑29 ")
+}
+
 test "any keys work on a screen of any size" (columns: Side, rows: Side, choices: List<u8>) {
   set_time_limit(120s)
   var game = Game.new()
