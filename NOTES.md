@@ -50,4 +50,5 @@
 - A logbook is also damaged if it's an empty file, has a tour or a field that the game doesn't know, or has a tour twice.
 - So is one with a plan that doesn't score what's written beside it. A change to the physics or to a tour therefore has to bring old logbooks along.
 - A logbook that's a pipe or a device counts as unreadable. With no `--logbook`, and neither XDG_DATA_HOME nor HOME set, the game refuses to start.
-- A save fails if the logbook has been damaged since the game started, if another game holds it for 2 seconds, or if the folder of a `--logbook` path is missing. Only the default logbook's folder is made.
+- A save fails if the logbook has been damaged since the game started, if another game holds it for 2 seconds, or if the folder of a `--logbook` path or of a link's target is missing. Only the default logbook's folder is made.
+- A link to a missing file is a missing logbook, and a save makes that file.

@@ -36,7 +36,7 @@ The results have a picture of every trail, and a tile for each fragment, with a 
 For a first flight, press Enter, then Up 16 times, Right 3 times and Space. That makes 24 pieces and scores 1140, which is silver.
 
 ## The logbook
-When you finish a tour, its plan is saved if it's your first there or beats your best. The logbook is `$XDG_DATA_HOME/comets/logbook.json`, or `~/.local/share/comets/logbook.json` if that variable isn't set. `--logbook PATH` names another, in a folder that exists. Several games can share one.
+When you finish a tour, its plan is saved if it's your first there or beats your best. The logbook is `$XDG_DATA_HOME/comets/logbook.json`, or `~/.local/share/comets/logbook.json` if that variable isn't set. `--logbook PATH` names another, in a folder that exists. Several games can share one. Any of these may be a symbolic link, and the game then reads and saves the file that it leads to.
 
 An open game keeps every best that it has read or saved. When you finish any tour, it saves those that the logbook lacks or has a lower score for. On a tie, the logbook's plan stays. So to start afresh, quit every game before you delete the logbook.
 
@@ -72,5 +72,6 @@ A tide that isn't a finite number, an overflow or an index that's out of range c
 - That dropped burns are remembered through new burns, moves in time and the results, forgotten in the menu, and never saved.
 - That finishing a tour saves its plan, and that `b` opens the saved one.
 - The logbook's file: that a plan reads back, that a bad file is refused and left alone, that bests it has lost are put back, and that no best is lost when games save at once or the power fails in a save.
+- That a logbook that's a link is followed and stays a link, and that a new user's folder is made.
 - All that's on the screen. Each number on the flight screen is compared with one worked out from the rules, the final sum with the tiles, and the forecast's dots and marks with where the bodies then go. On random flights, the marks for splits and crashes are checked to be in sight, and the final picture to have each trail where its body went.
 - That gold can be won on every tour, that coasting wins no medal, and that each tour keeps its best score.
