@@ -436,6 +436,24 @@ test "a burn made on the move can be found again, and taken back" {
   expect game.press("sr]") == flying().press("")
 }
 
+test "a burn between two tenths doesn't look like one on the tenth before it" {
+  io.save(
+    "book",
+    `{"bests":[{"tour":"First Skim","score":1090,"burns":`
+      + `[{"tick":0,"x":0,"y":-14},{"tick":86,"x":3,"y":0}]}]}`,
+  )
+
+  var game = Game.new()
+  screen = game.press("b.......")
+  expect screen.contains("Day 0.7/27 ") and screen.contains("Next  ◆ →3 on day 0.716 ")
+  expect game.press("]").contains("Day 0.716/27   Score 0   Jets 13 →3   PAUSED")
+  expect game.press(",") == screen
+
+  results = game.press(left + "e")
+  expect results.contains("Final score 990 ")
+  expect results.lines()[22] == "Burns ↑14 on day 0.0, ←1 on day 0.7, →3 on day 0.716"
+}
+
 test "time stops at day 0, and at the results" {
   var game = flying()
   expect game.press(",<[") == flying().press("")
