@@ -1,8 +1,11 @@
 // The numbers that a player steers by. The expected ones are worked out here from the rules, with
 // none of the game's own sums, tides or strengths.
 import ./body { Body }
+import ./plan { Burn, Plan }
 import ./samples { dive, sample_tour }
 import ./space
+import ./tour { Tour }
+import ./tours
 
 const day = space.ticks_per_day
 
@@ -124,4 +127,34 @@ test "the count of those that will crash goes down as they do" {
   })
 
   expect counts.size > 2
+}
+
+// Reads a day such as 0.716 as a number of thousandths.
+fn thousandths(shown: Str) -> Int {
+  (whole, some(decimals)) = shown.cut('.') else panic("a day has a point")
+  "{whole}{decimals.pad_end(3, '0')}".to_int() else panic("a day is a number")
+}
+
+test "every moment of the longest tour has a day of its own, on the paused clock and on a burn" {
+  set_time_limit(120s)
+  days = tours.all.map(listed => listed.days).max() else panic("there are tours")
+
+  // With no planets, nothing ends it early and each forecast is quick.
+  var flight = Flight.new(Tour { ..sample_tour(), planets: [], rings: [], days })
+  var seen = Set<Text>()
+  for tick in 0..days * day {
+    clock = text_of(heading(Play.new(flight)))
+    shown = clock.cut('/').0.trim_prefix("Sample   Day ")
+    expect not seen.has(shown)
+    seen.add(shown)
+
+    // It's rounded down, and has one decimal only if that's exact.
+    expect thousandths(shown) * day <= tick * 1000 < (thousandths(shown) + 1) * day
+    expect shown.cut('.').1?.size == if tick % 12 == 0 { 1 } else { 3 }
+
+    var burns = Plan.new()
+    burns.set(tick, Burn { x: 1 })
+    expect lines.dated_burn(burns, tick) == "→1 on day {shown}"
+    flight.advance(1)
+  }
 }
