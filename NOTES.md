@@ -17,6 +17,7 @@
 10. Dropping burns and at once pressing `u` leaves the plan just as it was.
 11. `u` never changes a burn at a moment where none was dropped.
 12. While a game is open, only a higher score replaces a best that it has listed, whatever happens to the logbook meanwhile.
+13. Two different moments never show the same day, on the paused clock or on a burn.
 
 ## Other rules
 - Planets stand still, and bodies don't pull on each other or collide.
@@ -36,7 +37,7 @@
 - A tour ends when its days run out, or when everything has crashed.
 - Time slows while the leader's tide is 45 or more, except in fast forward. The pace never changes where anything goes.
 - A body that split without having scored isn't on the scorecard.
-- A moment is a tick, of which a day has 120. A plan has at most one burn at each, from day 0 to the tick before the tour's last. A burn's day is shown as the clock is, rounded down to a tenth.
+- A moment is a tick, of which a day has 120. A plan has at most one burn at each, from day 0 to the tick before the tour's last.
 - The burn at the present moment hasn't fired yet. So one at the very moment that the last piece crashes is "not fired". A burn that never fires still uses its puffs, and is saved with the plan.
 - `r`, and going back from the results, turn off fast forward and the zoom. Other moves in time leave them as they are. `x` doesn't pause.
 - `u` puts back all the burns of the last `x` that dropped any, or none of them. Each replaces any burn at its moment. Once they're back, `u` does nothing until more are dropped.

@@ -12,6 +12,8 @@ Choose one of four tours. It starts paused, with a dotted forecast of the next 1
 
 A flight keeps each burn with its exact moment. That's its plan, which you can rewind, refine and fly again. Each burn fires as time passes it, and pushes whichever piece leads then. Jets counts the puffs that no burn uses.
 
+The running clock is rounded down to a tenth of a day. On the paused clock and on a burn, a moment between tenths has three decimals, rounded down, as in day 0.716. `[` and `]` go to a burn at such a moment.
+
 | Key | What it does |
 |-|-|
 | Arrows, or `w` `a` `s` `d` | Add a puff to the burn at this moment. The opposite key takes one back |
@@ -69,6 +71,7 @@ A tide that isn't a finite number, an overflow or an index that's out of range c
 - Where a split puts the pieces, their order in the string, and that no ring is near enough to a planet for a split to put a piece beyond it.
 - Which way each key pushes, how hard a puff is, and when time slows.
 - Which moment each time key goes to, and the list of burns.
+- That no two moments show the same day, on the paused clock or on a burn. Every moment of the longest tour is tried.
 - That dropped burns are remembered through new burns, moves in time and the results, forgotten in the menu, and never saved.
 - That finishing a tour saves its plan, and that `b` opens the saved one.
 - The logbook's file: that a plan reads back, that a bad file is refused and left alone, that bests it has lost are put back, and that no best is lost when games save at once or the power fails in a save.

@@ -65,10 +65,16 @@ pub fn show(edit current: Play) {
 
 fn heading(current: Play) -> List<Run> {
   shown = current.flight
+  day = if current.is_paused {
+    lines.day_text(shown.tick)
+  } else {
+    lines.rough_day_text(shown.tick)
+  }
+
   [
     bright(shown.tour.title),
     faint("   Day "),
-    plain("{lines.day_text(shown.tick)}/{shown.tour.days}"),
+    plain("{day}/{shown.tour.days}"),
     faint("   Score "),
     bright("{shown.score()}", palette.ring),
     faint("   Jets "),

@@ -58,10 +58,19 @@ pub fn standing(targets: Targets, score: Int) -> List<Run> {
   runs
 }
 
-// Gives a moment in days, rounded down to a tenth.
-pub fn day_text(tick: Int) -> Text {
+// Gives a moment in days, rounded down to a tenth. Many moments look alike, so it's only for the
+// running clock.
+pub fn rough_day_text(tick: Int) -> Text {
   tenths = tick * 10 / space.ticks_per_day
   "{tenths / 10}.{tenths % 10}"
+}
+
+// Gives a moment in days, so that it looks like no other. One that's between two tenths is rounded
+// down to a thousandth.
+pub fn day_text(tick: Int) -> Text {
+  if tick * 10 % space.ticks_per_day == 0 { return rough_day_text(tick) }
+  thousandths = tick * 1000 / space.ticks_per_day
+  "{thousandths / 1000}.{(thousandths % 1000).zero_pad(3)}"
 }
 
 // Each arrow has a space before it.

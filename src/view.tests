@@ -97,7 +97,7 @@ test "space starts and stops time, f speeds it up, and r starts again with the p
   expect game.press("r") == flying().press("w")
 }
 
-test "the day is shown to the tenth, rounded down" {
+test "the running clock is shown to the tenth, rounded down" {
   var game = flying()
   _ = game.press(" ")
   for beat in 1..=44 {
@@ -486,6 +486,20 @@ test "at 80 by 24, a flight has every key's help beside the longest burn, and 18
     "Next  ◆ →15 ↑15 on day 12.0   , . ±0.1 day  < > ±1 day  [ ] to burn  x drop rest",
     "←↑↓→ jets  space {action}  f fast  z zoom  e end  r day 0  u undrop  m menu  q quit",
   ]
+}
+
+test "at 80 by 24, a day with three decimals hides nothing" {
+  // Figure of Eight has the longest title.
+  var game = Game.new()
+  _ = game.press(down + "\r" + ">".repeat(12) + " ")
+  _ = game.wait(1)
+  expect game.press(" f" + "dw".repeat(13)).lines()[0]
+    == "Figure of Eight   Day 12.025/24   Score 0   Jets 10 →13 ↑13   PAUSED   FAST"
+
+  expect game.press(each(",", "r ")).lines()[22]
+    == "Next  ◆ →13 ↑13 on day 12.025 , . ±0.1 day  < > ±1 day  [ ] to burn  x drop rest"
+
+  expect game.press("e").lines()[22] == "Burns →13 ↑13 on day 12.025"
 }
 
 test "the results list the burns, mark one that never fired, and have every key's help" {
