@@ -373,6 +373,25 @@ test "u does nothing while the dropped burns need too many puffs, and works once
   expect game.press("e").starts_with(gold_heading)
 }
 
+test "u says how many puffs to take back, until the next key" {
+  var game = planned()
+  var screen = game.press("]x>" + right.repeat(3) + "u")
+  expect screen.contains("Day 7.0/27   Score 30   Jets 13 →3 ")
+  expect screen.contains("take back 3 puffs with the opposite keys")
+  expect not game.press(left).contains("take back")
+
+  screen = game.press(left + "u")
+  expect screen.contains("Jets 15 →1 ") and screen.contains("take back 1 puff with")
+  screen = game.press(left + "u")
+  expect screen.contains("Jets 0 ") and not screen.contains("take back")
+  expect game.press("e").starts_with(gold_heading)
+}
+
+test "the puffs to take back leave out those of a burn that u would replace" {
+  screen = planned().press("]x" + left.repeat(10) + ">" + right.repeat(3) + "u")
+  expect screen.contains("Jets 3 →3 ") and screen.contains("take back 3 puffs ")
+}
+
 test "if the burns that u puts back have crashed everything by now, the results appear" {
   var game = flying()
   expect game.press(doomed_keys + "x" + ">".repeat(9)).contains("Day 9.0/27 ")
