@@ -2,6 +2,7 @@
 import io
 import system { FakeDisk, FakeLog }
 import ./logbook_file { LogbookFile }
+import ./plan { Burn }
 import ./play
 import ./tours
 
@@ -390,6 +391,53 @@ test "u says how many puffs to take back, until the next key" {
 test "the puffs to take back leave out those of a burn that u would replace" {
   screen = planned().press("]x" + left.repeat(10) + ">" + right.repeat(3) + "u")
   expect screen.contains("Jets 3 →3 ") and screen.contains("take back 3 puffs ")
+}
+
+fn Game.burns(self) -> Map<Int, Burn> {
+  :playing(current) = @app.stage else panic("it isn't flying")
+  current.flight.plan.burns
+}
+
+// How many of the gold plan's burns aren't dropped.
+type Kept = Int where 0 <= it <= 2
+
+type Few = Int where 0 <= it <= 6
+
+// Goes to one of the gold plan's moments or another, and presses a jet key a few times.
+type Try { move: Int where 0 <= it < 5, jet: Int where 0 <= it < 4, presses: Few }
+
+fn Try.keys(self) -> Text {
+  moves: List<Text> = ["r", "r>>>>>>", "r>>>>>>.....", ".", ","]
+  moves[@move] + [up, down, left, right][@jet].repeat(@presses)
+}
+
+test "whatever was tried since x, u puts the burns back or says just how far over they'd be" (
+  kept: Kept,
+  tries: List<Try>,
+) {
+  set_time_limit(120s)
+  var game = planned()
+  gold = game.burns()
+  _ = game.press("]".repeat(kept) + "x")
+  dropped = gold.filter((tick, _) => tick >= game.tick())
+
+  for attempt in tries.first_items(4) {
+    expect not game.press(attempt.keys()).contains("take back")
+    if game.app.stage is not :playing(_) { return }
+  }
+
+  before = game.burns()
+  var restored = copy before
+  for tick, burn in dropped { restored[tick] = burn }
+  over = restored.values().sum(burn => burn.x.abs() + burn.y.abs()) - 30
+
+  screen = game.press("u")
+  if over > 0 {
+    expect screen.contains("take back {over} puff") and game.burns() == before
+  } else {
+    expect not screen.contains("take back")
+    expect game.press("r").contains("Day 0.0/27 ") and game.burns() == restored
+  }
 }
 
 test "if the burns that u puts back have crashed everything by now, the results appear" {
