@@ -1,8 +1,7 @@
 # Notes
 
 ## Open questions about the spec
-- **What should `u` do when the dropped burns no longer fit the tour's puffs?** That happens if their puffs have since been spent at other moments. Rule 4 outranks the ticket, so here `u` does nothing, as a jet key does with no puffs left. It still remembers the burns, and works once enough puffs are taken back with the opposite keys. Freeing them with `x` would forget the burns, since only the last `x` counts.
-- **What should `u` do when the burns that it puts back crash everything before the present moment?** The clock can't stay where that flight never gets to (rule 8). Here the burns go back, and the results appear at the crash, as after a jump past it.
+There are none.
 
 ## Rules that must always hold
 1. No ice appears or vanishes. The pieces' whole-number masses add up to their parent's, and each is at least 1.
@@ -42,6 +41,9 @@
 - `r`, and going back from the results, turn off fast forward and the zoom. Other moves in time leave them as they are. `x` doesn't pause.
 - `u` puts back all the burns of the last `x` that dropped any, or none of them. Each replaces any burn at its moment. Once they're back, `u` does nothing until more are dropped.
 - `u` leaves the clock, the pause, fast forward and the zoom as they are. If it puts back a burn in the past, the flight becomes what the new plan gives at the present moment.
+- If the burns that `u` puts back crash everything sooner, the results appear at the crash, and count as a finish.
+- `u`'s message covers the lowest row of the picture that has the fewest `◆`. Any key clears it, even one that does nothing else, and so does the end of the tour.
+- `q`, `m` and Esc act at once, without asking.
 - Dropped burns are remembered through moves in time, `r` and the results. The menu forgets them, and the logbook never has them.
 - In the results, `.`, `>`, `]`, `x` and `u` do nothing. In the menu, `u` does nothing.
 - A tour is finished whenever its results appear, whichever key led there.

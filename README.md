@@ -31,7 +31,7 @@ The running clock is rounded down to a tenth of a day. On the paused clock and o
 | Enter, `b` | In the menu, start with no plan, or with your best |
 | `m` or Esc, `q` | Go to the menu, quit |
 
-Dropped burns are remembered until you put them back, drop others or go to the menu. If you've since spent their puffs at other moments, `u` does nothing until you take enough back with the opposite keys. Don't use `x` for that, since only the last `x` is remembered. If the burns that you put back would have crashed everything by now, the results appear.
+Dropped burns are remembered until you put them back, drop others or go to the menu. If you've since spent their puffs at other moments, `u` puts none back, and says how many puffs to take back with the opposite keys. Don't use `x` for that, since only the last `x` is remembered. If the burns that you put back would have crashed everything by now, the results appear.
 
 The results have a picture of every trail, and a tile for each fragment, with a `●` for each ring that it crossed and a `×` if it crashed. They list the burns, and mark any that never fired. `,` `<` `[` and `r` go back from there too.
 
@@ -54,6 +54,7 @@ These hold for any tour and any plan. A body is the comet or a piece of it, and 
 - A burn pushes the leader once, at its own moment, and no other body. A plan never has more puffs than the tour allows.
 - Dropping burns and at once putting them back leaves the plan just as it was.
 - Putting burns back restores all that are remembered, or changes nothing if that would take too many puffs. It changes no burn at another moment, and the clock stays where it is unless the flight now ends sooner. That the right burns are still remembered after other keys is only tested.
+- The number of puffs to take back is just how far over the tour's allowance the plan would be with the burns put back. That the screen shows it until the next key is only tested.
 - Two flights with the same plan have the same pieces, prizes and trails at each moment, and end alike, whatever the pace, the rewinds and the edits that led there. Moving in time never changes the plan. So rewinding earns no extra prize.
 - A best plan, flown again, ends with the score that's listed for it.
 - While a game is open, it keeps each best that it has listed until one that scores more replaces it, whatever happens to the logbook's file, and even if a save fails. That it lists all that it reads or saves is only tested, and so is what it writes to the file.

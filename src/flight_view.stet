@@ -1,6 +1,6 @@
 // The screen of a flight in progress, and its keys.
 import extra/term_ui as ui
-import extra/tui { Key, Run }
+import extra/tui { Frame, Key, Run }
 import ./body { Mass }
 import ./chart
 import ./flight { Direction, Flight }
@@ -25,6 +25,7 @@ pub fn show(edit current: Play) {
   lines.show(heading(current))
   ui.canvas((edit frame) => {
     chart.draw_flight(edit frame, current.flight, current.forecast, current.is_close_up)
+    if current.puffs_lacked > 0 { ask_for_puffs(edit frame, current.puffs_lacked) }
   })
 
   lines.show(leader_line(current.flight))
@@ -51,16 +52,36 @@ pub fn show(edit current: Play) {
     ("q", "quit"),
   ])
 
+  // The message lasts until the next key, even one that does nothing else.
+  ui.intercept_keys(event => {
+    if event is :key(_, _) { current.puffs_lacked = 0 }
+    false
+  })
+
   for (key, direction) in jet_keys {
     if ui.is_pressed(key) { current.fire(direction) }
   }
 
   if ui.is_pressed(:char('x')) { current.drop_burns() }
-  if ui.is_pressed(:char('u')) { current.put_back_burns() }
+  if ui.is_pressed(:char('u')) {
+    current.puffs_lacked = current.excess_puffs()
+    current.put_back_burns()
+  }
+
   if ui.is_pressed(:char(' ')) { current.is_paused = not current.is_paused }
   if ui.is_pressed(:char('f')) { current.is_fast = not current.is_fast }
   if ui.is_pressed(:char('z')) { current.is_close_up = not current.is_close_up }
   if not current.is_paused and ui.every("beat", play.beat) { current.run_beat() }
+}
+
+// The message goes over the lowest row of the picture where it hides no burn's mark, if there's
+// one.
+fn ask_for_puffs(edit picture: Frame, count: Size) {
+  marks = picture.runs().map(runs => runs.sum(run => run.text.count("◆")))
+  row = marks.find_last_where(found => found == marks.min()) else return
+  puffs = count.with_noun("puff", "puffs")
+  message = "To undrop, take back {puffs} with the opposite keys "
+  picture.put_row(0, row, [bright(message, palette.danger)])
 }
 
 fn heading(current: Play) -> List<Run> {

@@ -28,6 +28,8 @@ pub type Play {
   pub is_paused: Bool = true,
   pub is_fast: Bool = false,
   pub is_close_up: Bool = false,
+  // If the last key failed to put back the dropped burns, this is how many puffs they lacked.
+  pub puffs_lacked: Size = 0,
 }
   // The forecast is never out of date.
   claim identical(@forecast, look_ahead(@flight))
@@ -81,6 +83,13 @@ pub fn Play.drop_burns(edit self) {
   @dropped = dropped
   @flight.drop_burns()
   @forecast = look_ahead(@flight)
+}
+
+// Returns how far over the tour's allowance the plan would be with the dropped burns put back.
+pub fn Play.excess_puffs(self) -> Size {
+  claim result == max(@flight.plan.overlaid_with(@dropped).total_puffs() - @flight.tour.puffs, 0)
+
+  max(@flight.plan.overlaid_with(@dropped).puffs() - @flight.tour.puffs, 0)
 }
 
 // Puts back all the dropped burns, or none if the plan would then have too many puffs.

@@ -366,10 +366,16 @@ test "u leaves the clock, the pause, fast forward and the zoom alone, even for b
   expect game.wait(2) == undropped.wait(2)
 }
 
-test "u does nothing while the dropped burns need too many puffs, and works once they fit" {
+test "u changes nothing while the dropped burns need too many puffs, and works once they fit" {
   var game = planned()
   screen = game.press("]x>" + up)
-  expect screen.contains("Jets 15 ↑1 ") and game.press("u") == screen
+  expect screen.contains("Jets 15 ↑1 ")
+
+  // The message has the last row of the picture.
+  refused = game.press("u")
+  expect refused.lines()[18].starts_with("To undrop, take back 1 puff with the opposite keys")
+  expect refused.lines()[..18] == screen.lines()[..18]
+  expect refused.lines()[19..] == screen.lines()[19..] and game.press("k") == screen
   expect game.press(down + "u").contains("Day 7.0/27   Score 30   Jets 0   PAUSED")
   expect game.press("e").starts_with(gold_heading)
 }
@@ -391,6 +397,30 @@ test "u says how many puffs to take back, until the next key" {
 test "the puffs to take back leave out those of a burn that u would replace" {
   screen = planned().press("]x" + left.repeat(10) + ">" + right.repeat(3) + "u")
   expect screen.contains("Jets 3 →3 ") and screen.contains("take back 3 puffs ")
+}
+
+test "u's message stays while time runs, and any key clears it" {
+  var game = planned()
+  _ = game.press("]x>" + up + " u")
+  expect game.wait(40).contains("take back 1 puff ")
+  key = each(" ", "f", "z", "x", ".", "]", "r", "k", "\t", "\r", "e,", "mb")
+  expect not game.press(key).contains("take back")
+}
+
+test "with nothing dropped, u says nothing" {
+  var game = planned()
+  screen = game.press(each("", "xu"))
+  expect game.press("u") == screen and not screen.contains("take back")
+}
+
+test "u's message hides no burn's mark" {
+  // The zoom spreads these burns down to the last row of the picture.
+  var game = planned()
+  screen = game.press("x" + ".d".repeat(20) + "rz")
+  expect screen.lines()[18].contains("◆")
+
+  refused = game.press("u")
+  expect refused.contains("take back 20 puffs ") and refused.count("◆") == screen.count("◆")
 }
 
 fn Game.burns(self) -> Map<Int, Burn> {
