@@ -575,6 +575,17 @@ test "the flight shows the next burn, and marks those that the forecast reaches"
   expect screen.contains("Next  ◆ →4 on day 12.0 ") and screen.count("◆") == 1
 }
 
+test "a burn's mark steps aside for an earlier crash" {
+  screen = flying().press(up.repeat(19) + ">".repeat(26) + "," + right + ",")
+  expect screen.contains("Day 25.8/27 ") and screen.contains("Next  ◆ →1 on day 25.9 ")
+  expect screen.contains("◆×")
+}
+
+test "a burn's mark steps aside for a ring's label" {
+  screen = flying().press(">>>.." + right + "r")
+  expect screen.contains("Next  ◆ →1 on day 3.2 ") and screen.contains("◆30")
+}
+
 test "at 80 by 24, a flight has every key's help beside the longest burn, and 18 rows of sky" {
   (keys, action) = each(("r", "go"), ("r ", "pause"))
   rows = flying().press(">".repeat(12) + "dw".repeat(15) + keys).lines().map(row => Text(row))
