@@ -310,6 +310,106 @@ test "a burn at a split hides neither mark" {
   expect marked_cells(flight.at(0), '◆') == [(column - 1, row)]
 }
 
+// Returns where the leader is at each burn from now to the forecast, by flying there.
+fn coming_sites(flight: Flight, forecast: Flight) -> List<Vector> {
+  var later = copy flight, sites = List<Vector>()
+  for tick in forecast.plan.ticks() {
+    if not (flight.tick <= tick <= forecast.tick) { continue }
+    later.advance(tick - later.tick)
+    if later.leader() is some(leader) { sites.push(later.bodies[leader].motion.position) }
+  }
+
+  sites
+}
+
+fn glyph_rows(frame: Frame) -> List<List<Char>> {
+  frame.runs().map(runs => runs.flat_map(run => run.text.char_list()))
+}
+
+// Checks the marks of the burns by what the picture shows, and not by what's meant to be on it.
+fn expect_burns_marked(flight: Flight, forecast: Flight, size: (Int, Int), is_close_up: Bool) {
+  var frame = Frame.new(size)
+  draw_flight(edit frame, flight, forecast, is_close_up)
+  sky = glyph_rows(frame)
+
+  leader = flight.bodies[flight.leader() else return].motion.position
+  chart = if is_close_up {
+    Chart.new(frame, leader, 4.0)
+  } else {
+    Chart.new(frame, vec2(0.0, 0.0), 1.0)
+  }
+
+  var allowed = Set<Cell>()
+  for site in coming_sites(flight, forecast) {
+    (column, row) = chart.to_cell(site)
+    if not (0 <= column < size.0 and 0 <= row < size.1) { continue }
+
+    // It looks to the left, and then to the right, for the first cell that has nothing to keep.
+    leftward = List.filled_by(column + 1, step => column - step)
+    rightward = List.filled_by(size.0 - column, step => column + step)
+    free = (leftward + rightward).filter(at => {
+      sky[row][at] is not '*' | '×' | '0'..='9' | '←' | '→' | '↑' | '↓'
+    })
+
+    expect sky[row][free[0]] is '◆' | '@' | '•' | '●'
+
+    // A body may be covering the mark, or something that the mark stepped aside for.
+    if free.first_where(at => sky[row][at] is not '@' | '•' | '●') is some(at) {
+      allowed.add((at, row))
+    }
+  }
+
+  for row, glyphs in sky {
+    for column, glyph in glyphs { expect glyph != '◆' or allowed.has((column, row)) }
+  }
+}
+
+// Flies to the end, and on the way tries one more burn at a time, `lead` ticks ahead. With many at
+// once, a neighbor's mark could stand in for one that's missing.
+fn expect_each_burn_marked(take flight: Flight, lead: Size, size: (Int, Int)) {
+  while not flight.is_over() {
+    var forecast = flight.at(flight.tick + lead)
+    forecast.fire(:left)
+    forecast.advance(lead)
+    for is_close_up in [false, true] { expect_burns_marked(flight, forecast, size, is_close_up) }
+    flight.advance(12)
+  }
+}
+
+type Columns = Int where 30 <= it <= 100
+
+test "on any flight, every burn in the picture is marked, unless a flying body covers the mark" (
+  outing: Outing,
+  lead: u8,
+  columns: Columns,
+) {
+  set_time_limit(120s)
+  ended = outing.fly(_ => {})
+  with_spare_puff = Tour { ..ended.tour, puffs: ended.tour.puffs + 1 }
+  expect_each_burn_marked(Flight.new(with_spare_puff, ended.plan), 30 + lead, (columns, 18))
+}
+
+// A comet that drifts to the right by 10 a day, with nothing to pull on it.
+fn drifter(x: F64, rings: List<Ring>) -> Flight {
+  start = Motion { position: vec2(x, 1.0), velocity: vec2(10.0, 0.0) }
+  Flight.new(Tour { ..sample_tour(), planets: [], rings, start, days: 3 })
+}
+
+test "a burn is marked under any part of a label, wherever the label is" {
+  // The labels go from beyond the left edge to beyond the right one.
+  x = F64(each(-88, -85, -84, -83, -82, 0, 74, 76, 78))
+  rings: List<Ring> = [Ring { from: vec2(x, 9.0), to: vec2(x, 0.0), prize: 25 }]
+  expect_each_burn_marked(drifter(x - 10.5, rings), each(24, 120), (160, 42))
+}
+
+test "the arrow to a leader that's out of sight doesn't hide a burn where it comes back" {
+  var flight = drifter(-89.5, [])
+  flight.advance(space.ticks_per_day)
+  flight.fire(:left)
+  expect marked_cells(flight.at(0), '←') == [(0, 21)]
+  expect marked_cells(flight.at(0), '◆') == [(1, 21)]
+}
+
 // Returns how many dots are set in each row of some braille, leaving out the empty rows.
 fn row_widths(braille: Str) -> List<Int> {
   var widths = List<Int>()
