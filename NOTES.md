@@ -17,6 +17,7 @@ There are none.
 11. `u` never changes a burn at a moment where none was dropped.
 12. While a game is open, only a higher score replaces a best that it has listed, whatever happens to the logbook meanwhile.
 13. Two different moments never show the same day, on the paused clock or on a burn.
+14. Every burn that the forecast reaches within the picture is marked, unless a flying body covers the mark.
 
 ## Other rules
 - Planets stand still, and bodies don't pull on each other or collide.
@@ -28,7 +29,7 @@ There are none.
 - A split sets each piece down a hair from where its parent was, and that hop never scores. So rule 3 needs every ring to be clear of where a body can split.
 - A ring's label is drawn over any followers that pass behind it. Only the leader can cover it.
 - Only a body or a ring's label can cover the forecast's `*` or `×`. Where those two share a cell, the `×` is shown.
-- A coming burn is marked where the leader will be at its moment. If a `*` or `×` has that cell, the mark goes in the first free one to its left.
+- A coming burn is marked where the leader will be at its moment. If a `*`, any `×`, a ring's label or the arrow to a leader that's out of sight has that cell, the mark goes in the first cell on its left that has none of them. If the picture has no such cell, it goes in the first on its right. Burns may share a mark, and one that's outside the picture has none.
 - In the results, a piece's trail begins where it split off. The picture zooms out to fit the trails, but to no less than 0.7 of the usual scale.
 - A planet is drawn over any trail, tail or forecast dots that share a cell with it, so that it stays round.
 - A body crashes if its center is inside a planet at the end of a tick, so it can survive the very lightest graze. It keeps its prizes. One that leaves the screen flies on, and may come back.

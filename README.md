@@ -77,5 +77,5 @@ A tide that isn't a finite number, an overflow or an index that's out of range c
 - That finishing a tour saves its plan, and that `b` opens the saved one.
 - The logbook's file: that a plan reads back, that a bad file is refused and left alone, that bests it has lost are put back, and that no best is lost when games save at once or the power fails in a save.
 - That a logbook that's a link is followed and stays a link, and that a new user's folder is made.
-- All that's on the screen. Each number on the flight screen is compared with one worked out from the rules, the final sum with the tiles, and the forecast's dots and marks with where the bodies then go. On random flights, the marks for splits and crashes are checked to be in sight, and the final picture to have each trail where its body went.
+- All that's on the screen. Each number on the flight screen is compared with one worked out from the rules, the final sum with the tiles, and the forecast's dots and marks with where the bodies then go. On random flights, the marks for splits and crashes are checked to be in sight, each burn in the picture to be marked unless a flying body covers the mark, and the final picture to have each trail where its body went.
 - That gold can be won on every tour, that coasting wins no medal, and that each tour keeps its best score.

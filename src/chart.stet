@@ -59,6 +59,7 @@ pub fn draw_flight(edit frame: Frame, flight: Flight, forecast: Flight, is_close
   chart.draw_planets(edit frame, flight)
   chart.draw_rings(edit frame, flight)
   chart.mark_forecast(edit frame, flight, forecast)
+  chart.mark_burns(edit frame, flight, forecast)
   chart.draw_foreground(edit frame, flight)
   if flight.leader() is some(leader) { chart.mark_leader(edit frame, flight.bodies[leader]) }
 }
@@ -158,22 +159,59 @@ fn Chart.draw_forecast(edit self, edit frame: Frame, flight: Flight, forecast: F
   @paint_layer(edit frame)
 }
 
-// Marks each split, crash and burn that's still to come. Call it after all the dots are painted, or
-// they would cover the marks.
+// Marks each split and crash that's still to come. Call it after all the dots are painted, or they
+// would cover the marks.
 fn Chart.mark_forecast(self, edit frame: Frame, flight: Flight, forecast: Flight) {
   marks = forecast.bodies.filter(future => not future.is_flying() and is_to_come(future, flight))
   for marked in marks.sorted_by(each => each.fate is :crashed) {
     (glyph, tint) = if marked.fate is :split { ("*", palette.ice) } else { ("×", palette.danger) }
     @put(edit frame, marked.motion.position, glyph, palette.style(tint, 0.8))
   }
+}
 
-  // The best burns are often in a close pass, so a burn's mark steps aside for a split's.
-  taken = marks.map(marked => @to_cell(marked.motion.position))
+// Marks each burn that the forecast reaches within the picture. If its cell is taken, a mark steps
+// aside to the left, or to the right if it would otherwise leave the picture.
+fn Chart.mark_burns(self, edit frame: Frame, flight: Flight, forecast: Flight) {
+  taken = @taken_cells(frame, flight, forecast)
   for site in forecast.burn_sites_since(flight) {
     var (column, row) = @to_cell(site)
+    if not is_within(frame, (column, row)) { continue }
     while taken.has((column, row)) { column -= 1 }
+    while column < 0 or taken.has((column, row)) { column += 1 }
     frame.put(column, row, "◆", palette.style(palette.jets))
   }
+}
+
+// Returns the cells that have a `*`, a `×`, a ring's label or the arrow to the leader.
+fn Chart.taken_cells(self, frame: Frame, flight: Flight, forecast: Flight) -> Set<(Int, Int)> {
+  var taken = Set<(Int, Int)>()
+  for future in forecast.bodies {
+    if future.fate is :crashed or (future.fate is :split and is_to_come(future, flight)) {
+      taken.add(@to_cell(future.motion.position))
+    }
+  }
+
+  for index, ring in flight.tour.rings {
+    (column, row) = @label_start(ring)
+    for at in 0..label(ring, flight.scorers(index)).char_count() { taken.add((column + at, row)) }
+  }
+
+  if flight.leader() is some(leader) {
+    cell = @to_cell(flight.bodies[leader].motion.position)
+    if not is_within(frame, cell) and nearest_cell(frame, cell) is some(edge) { taken.add(edge) }
+  }
+
+  taken
+}
+
+fn is_within(frame: Frame, cell: (Int, Int)) -> Bool {
+  0 <= cell.0 < frame.columns and 0 <= cell.1 < frame.rows
+}
+
+// Returns the frame's nearest cell to this one, unless it has no cells.
+fn nearest_cell(frame: Frame, cell: (Int, Int)) -> (Int, Int)? {
+  if frame.columns == 0 or frame.rows == 0 { return none }
+  (cell.0.clamp(0, frame.columns - 1), cell.1.clamp(0, frame.rows - 1))
 }
 
 fn Chart.to_dots(self, point: Vector) -> Vector { (point - @focus) * @scale + @size / 2.0 }
@@ -247,10 +285,18 @@ fn Chart.draw_trail(edit self, traced: Body, color: Color) {
 }
 
 // The label has the ring's prize, and how many bodies have collected it.
-fn Chart.label_ring(self, edit frame: Frame, ring: Ring, scorers: Int) {
-  label = if scorers == 0 { "{ring.prize}" } else { "{ring.prize}×{scorers}" }
+fn label(ring: Ring, scorers: Int) -> Text {
+  if scorers == 0 { "{ring.prize}" } else { "{ring.prize}×{scorers}" }
+}
+
+fn Chart.label_start(self, ring: Ring) -> (Int, Int) {
   (column, row) = @to_cell(ring.to + vec2(ring_depth, 0.0))
-  frame.put(column + 1, row, label, palette.style(palette.ring, bold: scorers > 0))
+  (column + 1, row)
+}
+
+fn Chart.label_ring(self, edit frame: Frame, ring: Ring, scorers: Int) {
+  (column, row) = @label_start(ring)
+  frame.put(column, row, label(ring, scorers), palette.style(palette.ring, bold: scorers > 0))
 }
 
 fn Chart.mark_body(self, edit frame: Frame, marked: Body) {
@@ -265,8 +311,8 @@ fn Chart.mark_body(self, edit frame: Frame, marked: Body) {
 
 // A leader that's out of sight is shown by an arrow at the edge.
 fn Chart.mark_leader(self, edit frame: Frame, leader: Body) {
-  if frame.columns == 0 or frame.rows == 0 { return }
   (column, row) = @to_cell(leader.motion.position)
+  shown = nearest_cell(frame, (column, row)) else return
   glyph = if column < 0 {
     "←"
   } else if column >= frame.columns {
@@ -279,6 +325,5 @@ fn Chart.mark_leader(self, edit frame: Frame, leader: Body) {
     "@"
   }
 
-  style = palette.style(palette.ice, bold: true)
-  frame.put(column.clamp(0, frame.columns - 1), row.clamp(0, frame.rows - 1), glyph, style)
+  frame.put(shown.0, shown.1, glyph, palette.style(palette.ice, bold: true))
 }
