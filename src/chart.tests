@@ -310,16 +310,19 @@ test "a burn at a split hides neither mark" {
   expect marked_cells(flight.at(0), '◆') == [(column - 1, row)]
 }
 
-// Returns where the leader is at each burn from now to the forecast, by flying there.
-fn coming_sites(flight: Flight, forecast: Flight) -> List<Vector> {
-  var later = copy flight, sites = List<Vector>()
-  for tick in forecast.plan.ticks() {
-    if not (flight.tick <= tick <= forecast.tick) { continue }
-    later.advance(tick - later.tick)
-    if later.leader() is some(leader) { sites.push(later.bodies[leader].motion.position) }
+// Flies on for twice `lead` ticks, with one more puff halfway. Returns where that ends, and where
+// the leader was at each burn on the way.
+fn try_burn(take flight: Flight, lead: Size) -> (Flight, List<Vector>) {
+  var sites = List<Vector>()
+  for step in 0..=2 * lead {
+    if step > 0 { flight.advance(1) }
+    if step == lead { flight.fire(:left) }
+    if flight.plan.burns.has(flight.tick) and flight.leader() is some(leader) {
+      sites.push(flight.bodies[leader].motion.position)
+    }
   }
 
-  sites
+  (flight, sites)
 }
 
 fn glyph_rows(frame: Frame) -> List<List<Char>> {
@@ -327,7 +330,8 @@ fn glyph_rows(frame: Frame) -> List<List<Char>> {
 }
 
 // Checks the marks of the burns by what the picture shows, and not by what's meant to be on it.
-fn expect_burns_marked(flight: Flight, forecast: Flight, size: (Int, Int), is_close_up: Bool) {
+fn expect_burns_marked(flight: Flight, lead: Size, size: (Int, Int), is_close_up: Bool) {
+  (forecast, sites) = try_burn(flight, lead)
   var frame = Frame.new(size)
   draw_flight(edit frame, flight, forecast, is_close_up)
   sky = glyph_rows(frame)
@@ -340,7 +344,7 @@ fn expect_burns_marked(flight: Flight, forecast: Flight, size: (Int, Int), is_cl
   }
 
   var allowed = Set<Cell>()
-  for site in coming_sites(flight, forecast) {
+  for site in sites {
     (column, row) = chart.to_cell(site)
     if not (0 <= column < size.0 and 0 <= row < size.1) { continue }
 
@@ -368,10 +372,7 @@ fn expect_burns_marked(flight: Flight, forecast: Flight, size: (Int, Int), is_cl
 // once, a neighbor's mark could stand in for one that's missing.
 fn expect_each_burn_marked(take flight: Flight, lead: Size, size: (Int, Int)) {
   while not flight.is_over() {
-    var forecast = flight.at(flight.tick + lead)
-    forecast.fire(:left)
-    forecast.advance(lead)
-    for is_close_up in [false, true] { expect_burns_marked(flight, forecast, size, is_close_up) }
+    for is_close_up in [false, true] { expect_burns_marked(flight, lead, size, is_close_up) }
     flight.advance(12)
   }
 }
