@@ -22,6 +22,9 @@ fn main() {
       ("", "Jets 27 "),
       ("u", "Jets 0 "),
       ("", "Day 23.0/24"),
+      // Drop it again, and spend every puff at another moment.
+      ("rx" + ">".repeat(5) + "w".repeat(40) + "u", "take back 40 puffs"),
+      ("su", "take back 39 puffs"),
     ])
   })
 }
