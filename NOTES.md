@@ -1,7 +1,7 @@
 # Notes
 
 ## Open questions about the spec
-There are none.
+- **May `u`'s message cover a `◆` when every row of the picture has one?** The ticket lets the message cover part of the picture, and rule 14 lets only a body cover a mark. Here it takes a row with no mark if there is one, and otherwise covers what it must until the next key.
 
 ## Rules that must always hold
 1. No ice appears or vanishes. The pieces' whole-number masses add up to their parent's, and each is at least 1.
@@ -43,7 +43,7 @@ There are none.
 - `u` puts back all the burns of the last `x` that dropped any, or none of them. Each replaces any burn at its moment. Once they're back, `u` does nothing until more are dropped.
 - `u` leaves the clock, the pause, fast forward and the zoom as they are. If it puts back a burn in the past, the flight becomes what the new plan gives at the present moment.
 - If the burns that `u` puts back crash everything sooner, the results appear at the crash, and count as a finish.
-- `u`'s message covers the lowest row of the picture that has the fewest `◆`. Any key clears it, even one that does nothing else, and so does the end of the tour.
+- `u`'s message covers the lowest of the picture's rows that have the fewest `◆`. Any key clears it, even one that does nothing else, and so does the end of the tour.
 - `q`, `m` and Esc act at once, without asking.
 - Dropped burns are remembered through moves in time, `r` and the results. The menu forgets them, and the logbook never has them.
 - In the results, `.`, `>`, `]`, `x` and `u` do nothing. In the menu, `u` does nothing.

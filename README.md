@@ -38,7 +38,7 @@ The results have a picture of every trail, and a tile for each fragment, with a 
 For a first flight, press Enter, then Up 16 times, Right 3 times and Space. That makes 24 pieces and scores 1140, which is silver.
 
 ## The logbook
-When you finish a tour, its plan is saved if it's your first there or beats your best. The logbook is `$XDG_DATA_HOME/comets/logbook.json`, or `~/.local/share/comets/logbook.json` if that variable isn't set. `--logbook PATH` names another, in a folder that exists. Several games can share one. Any of these may be a symbolic link, and the game then reads and saves the file that it leads to.
+When you finish a tour, its plan is saved if it's your first there or beats your best. The logbook is `$XDG_DATA_HOME/comets/logbook.json`, or `~/.local/share/comets/logbook.json` if that variable isn't set. `--logbook PATH` names another, in a folder that exists. Several games can share one. If it's a symbolic link, the game reads and saves the file that it leads to.
 
 An open game keeps every best that it has read or saved. When you finish any tour, it saves those that the logbook lacks or has a lower score for. On a tie, the logbook's plan stays. So to start afresh, quit every game before you delete the logbook.
 
