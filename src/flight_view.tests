@@ -1,11 +1,15 @@
 // The numbers that a player steers by. The expected ones are worked out here from the rules, with
 // none of the game's own sums, tides or strengths.
+import system { FakeDisk, FakeLog }
 import ./body { Body }
 import ./plan { Burn, Plan }
+import ./sample_game { Game }
 import ./samples { dive, sample_tour }
 import ./space
 import ./tour { Tour }
 import ./tours
+
+with Fs, Disk, FileInfo, FileControl = FakeDisk.new(), Log = FakeLog.new()
 
 const day = space.ticks_per_day
 
@@ -75,16 +79,6 @@ test "the Behind line counts the followers of each mass, and has the worst tide 
   })
 }
 
-// Returns the text of the whole screen.
-fn screen(take current: Play) -> List<Text> {
-  var session = ui.Session.new((80, 24))
-  frame = session.render((edit provider) => with ui.View = edit provider {
-    ui.column(height: :fill, () => show(edit current))
-  })
-
-  frame.text().lines().map(line => Text(line))
-}
-
 test "the heading has the score so far, and the Ahead line has just what's still to come" {
   set_time_limit(120s)
 
@@ -105,7 +99,8 @@ test "the heading has the score so far, and the Ahead line has just what's still
       later.fate is :crashed and not has_crashed
     })
 
-    shown = screen(current)
+    screen = Game.new(:playing(current)).press("")
+    shown = screen.lines()
     warning = if crashes > 0 { "   {crashes} will crash" } else { "" }
     points = true_score(then) - true_score(now)
     expect shown[0].starts_with("Sample   Day {today}.0/20   Score {true_score(now)}   Jets ")

@@ -2,9 +2,11 @@
 import extra/tui
 import server/scenarios { HostProcess, becomes_true, read_file, run_command, start_command }
 import ./main
+import ./sample_game { gold_keys }
 
-const gold_keys: Text = "\r" + "w".repeat(14) + ">>>>>>dddddddwwwww.....aaawe"
-const silver_keys: Text = "\r" + "w".repeat(14) + "e"
+// Each of these goes from the menu to First Skim's results.
+const win_gold: Text = "\r" + gold_keys + "e"
+const win_silver: Text = "\r" + "w".repeat(14) + "e"
 
 fn screen(game: HostProcess) -> Text {
   var pane = tui.Pane.new(80, 24, 0)
@@ -37,7 +39,7 @@ test "a best is there at the next start, in the user's own logbook" with scenari
 
   scenarios.run(main.main, autostart: false, settings: ["HOME=/home/ada", setting], () => {
     first = open_game("", "not flown")
-    press(first, gold_keys, "Final score 1380")
+    press(first, win_gold, "Final score 1380")
     quit(first)
     expect read_file(path) is not none
 
@@ -53,8 +55,8 @@ test "with two games open, the higher score is kept" with scenarios {
   scenarios.run(main.main, autostart: false, () => {
     first = open_game("--logbook book", "not flown")
     second = open_game("--logbook book", "not flown")
-    press(first, gold_keys, "Final score 1380")
-    press(second, silver_keys, "Final score 950")
+    press(first, win_gold, "Final score 1380")
+    press(second, win_silver, "Final score 950")
     press(second, "m", "best 1380")
     quit(first)
     quit(second)

@@ -1,6 +1,10 @@
+import system { FakeDisk, FakeLog }
 import extra/tui { Frame }
 import ./plan
+import ./sample_game { Game }
 import ./samples { dive }
+
+with Fs, Disk, FileInfo, FileControl = FakeDisk.new(), Log = FakeLog.new()
 
 // Returns the braille that's drawn in pure white, from left to right and top to bottom.
 fn white_dots(frame: Frame) -> Text {
@@ -20,11 +24,8 @@ fn white_dots(frame: Frame) -> Text {
 test "the white trail is that of the piece whose details are shown" {
   // The comet split before it scored, so the scorecard has just A, B and C, which follow it.
   entry = each(0..3)
-  var results = Results { flight: dive(3, days: 20), selected: entry }
-  var session = ui.Session.new((80, 24))
-  screen = session.render((edit provider) => with ui.View = edit provider {
-    ui.column(height: :fill, () => show(edit results))
-  })
+  results = Results { flight: dive(3, days: 20), selected: entry }
+  screen = Game.new(:ended(results)).render()
 
   // The picture has all but the two rows above it and the four below.
   var picture = Frame.new((80, 18))

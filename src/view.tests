@@ -1,76 +1,13 @@
-// A Session runs the view with no terminal.
 import io
 import system { FakeDisk, FakeLog }
-import ./logbook_file { LogbookFile }
-import ./plan { Burn }
-import ./play
+import ./sample_game {
+  Game, doomed_keys, down, flying, gold_heading, gold_keys, left, opening_burns, planned, right, up,
+}
 import ./tours
 
 with Fs, Disk, FileInfo, FileControl = FakeDisk.new(), Log = FakeLog.new()
 
-const up = "\x1b[A"
-const down = "\x1b[B"
-const right = "\x1b[C"
-const left = "\x1b[D"
-
-// For each tour, keys that shatter the comet and send more pieces through some rings than others.
-const opening_burns: List<Text> = [
-  "w".repeat(16) + "ddd",
-  "d".repeat(6) + "s".repeat(18),
-  "d".repeat(7) + "w".repeat(6),
-  "a".repeat(10) + "sss",
-]
-
-// The keys for First Skim's gold flight, which leave it at day 6.5.
-const gold_keys: Text =
-  up.repeat(14) + ">>>>>>" + right.repeat(7) + up.repeat(5) + "....." + left.repeat(3) + up
-
-// These plan a burn for day 12, and then one at day 0 that crashes everything during day 6.4.
-const doomed_keys: Text = ">".repeat(12) + right.repeat(4) + "r" + up.repeat(20)
-
-const gold_heading = "First Skim   Final score 1380 = 10×24 + 20×21 + 30×24"
-
 type Side = Int where 0 <= it <= 100
-
-type Game { app: App, session: ui.Session }
-
-// The games in one test share a logbook.
-fn Game.new() -> Game {
-  Game { app: App.open(LogbookFile { path: "book" }), session: ui.Session.new((80, 24)) }
-}
-
-// Returns the text on the screen after these keys are typed.
-fn Game.press(edit self, keys: Str) -> Text {
-  @session.send_keys(keys)
-  @session.render((edit provider) => with ui.View = edit provider { show(edit @app) }).text()
-}
-
-fn Game.wait(edit self, beats: Int) -> Text {
-  for _ in 0..beats {
-    @session.advance(play.beat)
-    _ = @press("")
-  }
-
-  @press("")
-}
-
-fn Game.tick(self) -> Int {
-  if @app.stage is :playing(current) { current.flight.tick } else { panic("it isn't flying") }
-}
-
-// Starts the first tour.
-fn flying() -> Game {
-  var game = Game.new()
-  _ = game.press("\r")
-  game
-}
-
-// Has the first tour paused at day 0, with its gold flight planned.
-fn planned() -> Game {
-  var game = flying()
-  _ = game.press(gold_keys + "r")
-  game
-}
 
 test "a tour starts paused, and shows the comet's strength" {
   var game = flying()
@@ -421,11 +358,6 @@ test "u's message hides no burn's mark" {
 
   refused = game.press("u")
   expect refused.contains("take back 20 puffs ") and refused.count("◆") == screen.count("◆")
-}
-
-fn Game.burns(self) -> Map<Int, Burn> {
-  :playing(current) = @app.stage else panic("it isn't flying")
-  current.flight.plan.burns
 }
 
 // How many of the gold plan's burns aren't dropped.
