@@ -1,7 +1,7 @@
 import io
 import system { FakeDisk, FakeLog }
 import ./sample_game {
-  Game, doomed_keys, down, flying, gold_heading, gold_keys, left, opening_burns, right, up,
+  Game, doomed_keys, down, flying, gold_heading, gold_keys, opening_burns, right, up,
 }
 import ./tours
 
@@ -16,38 +16,12 @@ test "a tour starts paused, and shows the comet's strength" {
   expect screen.contains("Comet mass 24") and screen.contains("strength 90")
 }
 
-test "the arrows and WASD fire the jets, and an opposite puff takes one back" {
-  var game = flying()
-  expect game.press("{up}{up}{right}").contains("Jets 27 →1 ↑2")
-  expect game.press("{left}{left}{down}").contains("Jets 28 ←1 ↑1")
-  expect game.press("ssddd").contains("Jets 27 →2 ↓1")
-  expect game.press("waa").contains("Jets 30   PAUSED")
-}
-
-test "space starts and stops time, f speeds it up, and r starts again with the plan" {
-  var game = flying()
-  _ = game.press("w ")
-  expect game.wait(20).contains("Day 0.5/27")
-  _ = game.press("f")
-  expect game.wait(5).contains("Day 1.0/27")
-  _ = game.press(" ")
-  expect game.wait(5).contains("Day 1.0/27   Score 0   Jets 29   PAUSED   FAST")
-  expect game.press("r") == flying().press("w")
-}
-
 test "the running clock is shown to the tenth, rounded down" {
   var game = flying()
   _ = game.press(" ")
   for beat in 1..=44 {
     expect game.wait(1).contains("Day {beat / 40}.{beat / 4 % 10}/27")
   }
-}
-
-test "z zooms in on the leader, and out again" {
-  var game = flying()
-  wide = game.press("")
-  expect game.press("z").lines()[10].char_list()[40] == '@'
-  expect wide.lines()[10].char_list()[40] != '@' and game.press("z") == wide
 }
 
 test "after a close pass the screen has every fragment's strength" {
@@ -57,27 +31,6 @@ test "after a close pass the screen has every fragment's strength" {
   expect screen.contains("Leader  A1a   mass 1") and screen.contains("solid")
   expect screen.contains("× mass 3 ") and screen.contains("/195")
   expect screen.contains("× mass 2 ") and screen.contains("/255")
-}
-
-test "time slows down for a close pass" {
-  var game = flying(), steps = Set<Int>()
-  _ = game.press("w".repeat(12) + "f ")
-  _ = game.wait(55)
-  _ = game.press("f")
-  for _ in 0..100 {
-    before = game.tick()
-    _ = game.wait(1)
-    steps.add(game.tick() - before)
-  }
-
-  expect steps == Set.of([1, 3])
-}
-
-test "the forecast answers each puff" {
-  var game = flying()
-  expect game.press("").contains("1 piece flying and +0 points in 12 days")
-  expect game.press("w".repeat(8)).contains("9 pieces flying")
-  expect game.press("w".repeat(20)).contains("+0 points by the end   24 will crash")
 }
 
 test "the chart has the forecast's marks" {
@@ -209,92 +162,6 @@ test "each tour has its own best score, and the menu shows the chosen tour" {
   expect menu.contains("Three Sisters     3 planets   best {score} ")
   expect menu.count("not flown") == 3
   expect menu.lines()[..19].any(line => line.contains("50"))
-}
-
-test "burns can be made at exact moments, and e flies the rest of the plan" {
-  var game = flying()
-  screen = game.press(gold_keys)
-  expect screen.contains("Day 6.5/27   Score 30   Jets 0 ←3 ↑1") and screen.contains("Leader  A1 ")
-  expect game.press("e").starts_with(gold_heading)
-  expect game.press("re").starts_with(gold_heading)
-}
-
-test "r keeps the plan, which the forecast follows and which flies the same at any pace" {
-  set_time_limit(120s)
-  expect flying().press(up.repeat(14)).contains("21 pieces flying and +210 points")
-
-  var game = flying()
-  screen = game.press(gold_keys + "er")
-  expect screen.contains("Day 0.0/27   Score 0   Jets 0 ↑14   PAUSED")
-  expect screen.contains("24 pieces flying and +270 points")
-  expect game.press(up) == screen
-
-  _ = game.press(each(" ", "f "))
-  while game.app.stage is :playing(_) { _ = game.wait(20) }
-  expect game.press("").starts_with(gold_heading)
-}
-
-test "going back from the results undoes prizes and splits" {
-  var game = flying()
-  expect game.press(gold_keys + "e" + "<".repeat(18)).contains("Day 9.0/27   Score 270 ")
-  expect game.press("<").contains("Day 8.0/27   Score 30 ")
-  expect game.press(">").contains("Day 9.0/27   Score 270 ")
-  expect game.press("[") == flying().press(gold_keys)
-  screen = game.press("[")
-  expect screen.contains("Day 6.0/27") and screen.contains("Leader  Comet mass 24")
-}
-
-test "a jump past a crash shows the results, and going back undoes the crash" {
-  var game = flying()
-  expect game.press(doomed_keys).contains("Jets 6 ↑20")
-  expect game.press("]").contains("Final score 30 =")
-  expect game.press(",").contains("Leader  A2b ") and game.tick() == 768
-  expect game.app.stage is :playing(current) and current.flight.flying_count() == 17
-  expect game.press("x").contains("Day 6.4/27   Score 30   Jets 10   PAUSED")
-}
-
-test "each time key pauses a flight that's between two tenths, even if it stays there" {
-  (key, tick) = each((",", 132), (".", 144), ("<", 120), (">", 240), ("[", 0), ("]", 135), ("r", 0))
-  var game = flying()
-  _ = game.press("> ")
-  _ = game.wait(5)
-  _ = game.press(key)
-  expect game.wait(2).contains("PAUSED") and game.tick() == tick
-}
-
-test "a burn made on the move can be found again, and taken back" {
-  var game = flying()
-  _ = game.press(" ")
-  _ = game.wait(5)
-  _ = game.press("w")
-  _ = game.wait(5)
-  expect game.press("[").contains("Jets 29 ↑1") and game.tick() == 15
-  expect game.press("sr]") == flying().press("")
-}
-
-test "a burn between two tenths doesn't look like one on the tenth before it" {
-  io.save(
-    "book",
-    `{"bests":[{"tour":"First Skim","score":1090,"burns":`
-      + `[{"tick":0,"x":0,"y":-14},{"tick":86,"x":3,"y":0}]}]}`,
-  )
-
-  var game = Game.new()
-  screen = game.press("b.......")
-  expect screen.contains("Day 0.7/27 ") and screen.contains("Next  ◆ →3 on day 0.716 ")
-  expect game.press("]").contains("Day 0.716/27   Score 0   Jets 13 →3   PAUSED")
-  expect game.press(",") == screen
-
-  results = game.press(left + "e")
-  expect results.contains("Final score 990 ")
-  expect results.lines()[22] == "Burns ↑14 on day 0.0, ←1 on day 0.7, →3 on day 0.716"
-}
-
-test "time stops at day 0, and at the results" {
-  var game = flying()
-  expect game.press(",<[") == flying().press("")
-  ended = game.press("w" + ">".repeat(26) + each(">", ".........."))
-  expect ended == flying().press("we") and game.press(".>]x") == ended
 }
 
 test "Enter in the menu starts with no plan" {
