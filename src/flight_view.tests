@@ -1,9 +1,9 @@
-// The numbers that a player steers by. The expected ones are worked out here from the rules, with
-// none of the game's own sums, tides or strengths.
+// What the flight screen shows. The numbers that a player steers by are worked out here from the
+// rules, with none of the game's own sums, tides or strengths.
 import system { FakeDisk, FakeLog }
 import ./body { Body }
 import ./plan { Burn, Plan }
-import ./sample_game { Game }
+import ./sample_game { Game, doomed_keys, down, flying, gold_keys, right, up }
 import ./samples { dive, sample_tour }
 import ./space
 import ./tour { Tour }
@@ -42,6 +42,12 @@ fn watch_pass(puffs: Int, look: fn(Flight)) {
     look(flight)
     flight.advance(1)
   }
+}
+
+// Reads a day such as 0.716 as a number of thousandths.
+fn thousandths(shown: Str) -> Int {
+  (whole, some(decimals)) = shown.cut('.') else panic("a day has a point")
+  "{whole}{decimals.pad_end(3, '0')}".to_int() else panic("a day is a number")
 }
 
 test "the Leader line has the leader's tide and strength, in numbers and on the gauge" {
@@ -124,12 +130,6 @@ test "the count of those that will crash goes down as they do" {
   expect counts.size > 2
 }
 
-// Reads a day such as 0.716 as a number of thousandths.
-fn thousandths(shown: Str) -> Int {
-  (whole, some(decimals)) = shown.cut('.') else panic("a day has a point")
-  "{whole}{decimals.pad_end(3, '0')}".to_int() else panic("a day is a number")
-}
-
 test "every moment of the longest tour has a day of its own, on the paused clock and on a burn" {
   set_time_limit(120s)
   days = tours.all.map(listed => listed.days).max() else panic("there are tours")
@@ -152,4 +152,82 @@ test "every moment of the longest tour has a day of its own, on the paused clock
     expect lines.dated_burn(burns, tick) == "→1 on day {shown}"
     flight.advance(1)
   }
+}
+
+test "a tour starts paused, and shows the comet's strength" {
+  var game = flying()
+  screen = game.wait(5)
+  expect screen.contains("First Skim   Day 0.0/27   Score 0   Jets 30   PAUSED")
+  expect screen.contains("Comet mass 24") and screen.contains("strength 90")
+}
+
+test "the running clock is shown to the tenth, rounded down" {
+  var game = flying()
+  _ = game.press(" ")
+  for beat in 1..=44 {
+    expect game.wait(1).contains("Day {beat / 40}.{beat / 4 % 10}/27")
+  }
+}
+
+test "after a close pass the screen has every fragment's strength" {
+  var game = flying()
+  _ = game.press("w".repeat(12) + "f ")
+  screen = game.wait(80)
+  expect screen.contains("Leader  A1a   mass 1") and screen.contains("solid")
+  expect screen.contains("× mass 3 ") and screen.contains("/195")
+  expect screen.contains("× mass 2 ") and screen.contains("/255")
+}
+
+test "the chart has the forecast's marks" {
+  var game = flying()
+  expect not game.press("").contains("*")
+  expect game.press("w".repeat(8)).contains("*")
+}
+
+test "the flight shows the next burn, and marks those that the forecast reaches" {
+  var game = flying()
+  var screen = game.press(gold_keys + "r")
+  expect screen.contains("Next  ◆ →7 ↑5 on day 6.0 ") and screen.count("◆") == 1 + 2
+  screen = game.press("]")
+  expect screen.contains("Next  ◆ ←3 ↑1 on day 6.5 ") and screen.count("◆") == 1 + 1
+  screen = game.press("]")
+  expect screen.contains("Next    no burn") and not screen.contains("◆")
+
+  screen = flying().press(doomed_keys)
+  expect screen.contains("Next  ◆ →4 on day 12.0 ") and screen.count("◆") == 1
+}
+
+test "a burn's mark steps aside for an earlier crash" {
+  screen = flying().press(up.repeat(19) + ">".repeat(26) + "," + right + ",")
+  expect screen.contains("Day 25.8/27 ") and screen.contains("Next  ◆ →1 on day 25.9 ")
+  expect screen.contains("◆×")
+}
+
+test "a burn's mark steps aside for a ring's label" {
+  screen = flying().press(">>>.." + right + "r")
+  expect screen.contains("Next  ◆ →1 on day 3.2 ") and screen.contains("◆30")
+}
+
+test "at 80 by 24, a flight has every key's help beside the longest burn, and 18 rows of sky" {
+  (keys, action) = each(("r", "go"), ("r ", "pause"))
+  rows = flying().press(">".repeat(12) + "dw".repeat(15) + keys).lines().map(row => Text(row))
+  expect rows[19].starts_with("Leader")
+  expect rows[22..] == [
+    "Next  ◆ →15 ↑15 on day 12.0   , . ±0.1 day  < > ±1 day  [ ] to burn  x drop rest",
+    "←↑↓→ jets  space {action}  f fast  z zoom  e end  r day 0  u undrop  m menu  q quit",
+  ]
+}
+
+test "at 80 by 24, a day with three decimals hides nothing" {
+  // Figure of Eight has the longest title.
+  var game = Game.new()
+  _ = game.press(down + "\r" + ">".repeat(12) + " ")
+  _ = game.wait(1)
+  expect game.press(" f" + "dw".repeat(13)).lines()[0]
+    == "Figure of Eight   Day 12.025/24   Score 0   Jets 10 →13 ↑13   PAUSED   FAST"
+
+  expect game.press(each(",", "r ")).lines()[22]
+    == "Next  ◆ →13 ↑13 on day 12.025 , . ±0.1 day  < > ±1 day  [ ] to burn  x drop rest"
+
+  expect game.press("e").lines()[22] == "Burns →13 ↑13 on day 12.025"
 }

@@ -9,36 +9,6 @@ with Fs, Disk, FileInfo, FileControl = FakeDisk.new(), Log = FakeLog.new()
 
 type Side = Int where 0 <= it <= 100
 
-test "a tour starts paused, and shows the comet's strength" {
-  var game = flying()
-  screen = game.wait(5)
-  expect screen.contains("First Skim   Day 0.0/27   Score 0   Jets 30   PAUSED")
-  expect screen.contains("Comet mass 24") and screen.contains("strength 90")
-}
-
-test "the running clock is shown to the tenth, rounded down" {
-  var game = flying()
-  _ = game.press(" ")
-  for beat in 1..=44 {
-    expect game.wait(1).contains("Day {beat / 40}.{beat / 4 % 10}/27")
-  }
-}
-
-test "after a close pass the screen has every fragment's strength" {
-  var game = flying()
-  _ = game.press("w".repeat(12) + "f ")
-  screen = game.wait(80)
-  expect screen.contains("Leader  A1a   mass 1") and screen.contains("solid")
-  expect screen.contains("× mass 3 ") and screen.contains("/195")
-  expect screen.contains("× mass 2 ") and screen.contains("/255")
-}
-
-test "the chart has the forecast's marks" {
-  var game = flying()
-  expect not game.press("").contains("*")
-  expect game.press("w".repeat(8)).contains("*")
-}
-
 test "when time runs out the results appear, the same as after skipping to the end" {
   var waited = flying(), skipped = flying()
   _ = waited.press("w".repeat(8) + "f ")
@@ -166,54 +136,6 @@ test "each tour has its own best score, and the menu shows the chosen tour" {
 
 test "Enter in the menu starts with no plan" {
   expect flying().press(gold_keys + "em\r") == flying().press("")
-}
-
-test "the flight shows the next burn, and marks those that the forecast reaches" {
-  var game = flying()
-  var screen = game.press(gold_keys + "r")
-  expect screen.contains("Next  ◆ →7 ↑5 on day 6.0 ") and screen.count("◆") == 1 + 2
-  screen = game.press("]")
-  expect screen.contains("Next  ◆ ←3 ↑1 on day 6.5 ") and screen.count("◆") == 1 + 1
-  screen = game.press("]")
-  expect screen.contains("Next    no burn") and not screen.contains("◆")
-
-  screen = flying().press(doomed_keys)
-  expect screen.contains("Next  ◆ →4 on day 12.0 ") and screen.count("◆") == 1
-}
-
-test "a burn's mark steps aside for an earlier crash" {
-  screen = flying().press(up.repeat(19) + ">".repeat(26) + "," + right + ",")
-  expect screen.contains("Day 25.8/27 ") and screen.contains("Next  ◆ →1 on day 25.9 ")
-  expect screen.contains("◆×")
-}
-
-test "a burn's mark steps aside for a ring's label" {
-  screen = flying().press(">>>.." + right + "r")
-  expect screen.contains("Next  ◆ →1 on day 3.2 ") and screen.contains("◆30")
-}
-
-test "at 80 by 24, a flight has every key's help beside the longest burn, and 18 rows of sky" {
-  (keys, action) = each(("r", "go"), ("r ", "pause"))
-  rows = flying().press(">".repeat(12) + "dw".repeat(15) + keys).lines().map(row => Text(row))
-  expect rows[19].starts_with("Leader")
-  expect rows[22..] == [
-    "Next  ◆ →15 ↑15 on day 12.0   , . ±0.1 day  < > ±1 day  [ ] to burn  x drop rest",
-    "←↑↓→ jets  space {action}  f fast  z zoom  e end  r day 0  u undrop  m menu  q quit",
-  ]
-}
-
-test "at 80 by 24, a day with three decimals hides nothing" {
-  // Figure of Eight has the longest title.
-  var game = Game.new()
-  _ = game.press(down + "\r" + ">".repeat(12) + " ")
-  _ = game.wait(1)
-  expect game.press(" f" + "dw".repeat(13)).lines()[0]
-    == "Figure of Eight   Day 12.025/24   Score 0   Jets 10 →13 ↑13   PAUSED   FAST"
-
-  expect game.press(each(",", "r ")).lines()[22]
-    == "Next  ◆ →13 ↑13 on day 12.025 , . ±0.1 day  < > ±1 day  [ ] to burn  x drop rest"
-
-  expect game.press("e").lines()[22] == "Burns →13 ↑13 on day 12.025"
 }
 
 test "the results list the burns, mark one that never fired, and have every key's help" {
