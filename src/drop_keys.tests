@@ -29,6 +29,15 @@ test "x drops the present burn and all later ones" {
   expect screen.contains("Jets 30 ") and screen.contains("1 piece flying and +0 points")
 }
 
+test "x drops the burns to come while time runs, and doesn't pause" {
+  var game = planned()
+  _ = game.press(" ")
+  expect game.wait(40).contains("Day 1.0/27 ")
+  screen = game.press("x")
+  expect screen.contains("Jets 16\n") and screen.contains("Next    no burn")
+  expect game.wait(40).contains("Day 2.0/27 ")
+}
+
 test "u puts back the burns that x dropped, and the forecast follows" {
   var game = planned()
   var screen = game.press("x")
@@ -144,6 +153,17 @@ test "u's message hides no burn's mark" {
 
   refused = game.press("u")
   expect refused.contains("take back 20 puffs ") and refused.count("◆") == screen.count("◆")
+}
+
+test "if every row has a burn's mark, u's message covers some until the next key" {
+  var game = planned()
+  game.session.resize((80, 7))  // This leaves one row for the picture.
+  screen = game.press("x" + ".{right}".repeat(20) + "rz")
+  expect screen.lines()[1].contains("◆◆@") and screen.lines()[2].starts_with("Leader")
+
+  row = Text(game.press("u").lines()[1])
+  expect row.starts_with("To undrop, take back 20 puffs with the opposite keys")
+  expect not row.contains("◆") and game.press("k") == screen
 }
 
 test "whatever was tried since x, u puts the burns back or says just how far over they'd be" (

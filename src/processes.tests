@@ -1,6 +1,8 @@
 // These tests run the real main as several processes, which share a simulated disk.
 import extra/tui
-import server/scenarios { HostProcess, becomes_true, read_file, run_command, start_command }
+import server/scenarios {
+  HostProcess, becomes_true, main_host, read_file, run_command, start_command,
+}
 import ./main
 import ./sample_game { gold_keys }
 
@@ -71,5 +73,32 @@ test "it refuses to start with a logbook that's damaged or unreadable" with scen
     ended = run_command("--logbook book", has_terminal: true)
     expect ended.exit_code == 1 and read_file(file) == "comet"
     expect ended.stderr == "comets: can't use the logbook book: {reason}\n"
+  })
+}
+
+test "a save doesn't make the folder of a --logbook, and works once that's there" with scenarios {
+  scenarios.run(main.main, autostart: false, () => {
+    game = open_game("--logbook none/book", "not flown")
+    press(game, win_silver, "Save failed: no such file or folder")
+    expect screen(game).contains("Final score 950 ")
+    main_host().edit_disk(disk => {
+      expect not disk.folders.has("none")
+      disk.folders["none"] = true
+    })
+
+    press(game, ",", "Day 26.9/27")
+    press(game, "e", "Final score 950 ")
+    expect not screen(game).contains("Save failed")
+    press(game, "m", "best 950 ")
+    quit(game)
+  })
+}
+
+test "it refuses to start if there's no default logbook" with scenarios {
+  scenarios.run(main.main, autostart: false, () => {
+    ended = run_command("", has_terminal: true)
+    expect ended.exit_code == 1
+    expect ended.stderr
+      == "comets: name a logbook with --logbook, as there's no default: HOME: it isn't set\n"
   })
 }

@@ -2,7 +2,7 @@
 import system { FakeDisk, FakeLog }
 import extra/tui { Frame }
 import ./plan
-import ./sample_game { Game, doomed_keys, down, flying, gold_keys, opening_burns, right }
+import ./sample_game { Game, doomed_keys, down, flying, gold_keys, left, opening_burns, right, up }
 import ./samples { dive }
 import ./tours
 
@@ -21,6 +21,12 @@ fn white_dots(frame: Frame) -> Text {
   }
 
   dots
+}
+
+// Returns the names on the tiles, when the scorecard has as many rows as it can at 80 by 24.
+fn tile_names(screen: Str) -> List<Text> {
+  words = screen.lines()[16..22].flat_map(row => row.words().map(word => Text(word)))
+  words.filter(word => word[0].is_letter())
 }
 
 test "the white trail is that of the piece whose details are shown" {
@@ -146,6 +152,31 @@ test "the arrows pick a piece, and z gives the whole screen to the picture" {
   expect game.press(right + right).contains("A1b, of mass 1")
   expect not game.press("z").contains("A1b")
   expect game.press("z").contains("A1b, of mass 1")
+}
+
+test "z hides the tiles and the burns, and the arrows do nothing until it brings them back" {
+  var game = flying()
+  scores = game.press(gold_keys + "e")
+  expect scores.contains("A1a   ●●●  60") and scores.contains("Burns ")
+
+  picture = game.press("z")
+  expect not picture.contains("A1a") and not picture.contains("Burns")
+  expect picture.lines()[23].starts_with("z scores")
+  expect game.press(right) == picture and game.press(down) == picture
+  expect game.press("z") == scores
+}
+
+test "a scorecard that's too long for the screen scrolls" {
+  var game = Game.new()
+  first = game.press(down + down + "\r" + left.repeat(2) + up.repeat(18) + "e")
+  expect first.lines()[0].ends_with("Final score 460 = 10×1 + 20×3 + 30×1 + 40×9")
+  shown = tile_names(first)
+  expect shown.size == 30 and shown[0] == "Comet" and shown[29] == "C2b"
+
+  scrolled = game.press(down.repeat(6))
+  expect tile_names(scrolled) == shown[5..] + ["C3", "C3a", "C3b", "C3c"]
+  expect scrolled.contains("C3, of mass 3, scored 40 + 20 and split")
+  expect game.press(right.repeat(3)).contains("C3c, of mass 1, crossed no ring and crashed")
 }
 
 test "Tab reaches every burn of the longest plan at 80 by 24, and then starts again" {

@@ -11,6 +11,13 @@ test "a tour is saved however it reaches its end" {
   expect game.wait(6).contains("Final score 30 ") and Game.new().press("").contains("best 30 ")
 }
 
+test "a burn that never fired is saved with its plan" {
+  results = flying().press(doomed_keys + "e")
+  expect results.contains("Final score 30 ") and results.contains("→4 on day 12.0 (not fired)")
+  screen = Game.new().press("b")
+  expect screen.contains("Jets 6 ↑20 ") and screen.contains("Next  ◆ →4 on day 12.0 ")
+}
+
 test "changing the best plan for the worse leaves the one in the logbook alone" {
   var game = flying()
   expect game.press(gold_keys + "emb" + down).contains("Jets 1 ↑13")

@@ -37,6 +37,15 @@ test "each time key pauses a flight that's between two tenths, even if it stays 
   expect game.wait(2).contains("PAUSED") and game.tick() == tick
 }
 
+test "only r and going back from the results turn off fast forward and the zoom" {
+  var game = flying()
+  rows = game.press("fz>.,").lines().map(row => Text(row))
+  expect rows[0].contains("Day 1.0/27 ") and rows[0].ends_with("PAUSED   FAST")
+  expect rows[10].char_list()[40] == '@'
+  expect game.press("r") == flying().press("")
+  expect flying().press("fz>e,") == flying().press("e,")
+}
+
 test "time stops at day 0, and at the results" {
   var game = flying()
   expect game.press(",<[") == flying().press("")
