@@ -1,4 +1,4 @@
-import ./samples { dive, sample_tour }
+import ./samples { add_puffs, dive, sample_tour }
 
 const day = space.ticks_per_day
 
@@ -6,13 +6,9 @@ type Puffs = Int where 0 <= it <= 31
 type Wait = Int where 0 <= it <= 300
 type Move = fire(Direction, Puffs) | wait(Wait)
 
-fn Flight.fire_many(edit self, direction: Direction, puffs: Int) {
-  for _ in 0..puffs { @fire(direction) }
-}
-
 fn Flight.make(edit self, move: Move) {
   match move {
-    :fire(direction, puffs) => @fire_many(direction, puffs)
+    :fire(direction, puffs) => add_puffs(edit self, direction.x * puffs, direction.y * puffs)
     :wait(ticks) => @advance(ticks)
   }
 }
@@ -72,15 +68,15 @@ test "the jets move only the leader" (direction: Direction) {
 test "each puff that's paid for adds an eighth to the leader's velocity, and only once" {
   start = space.Motion { position: vec2(0.0, 0.0), velocity: vec2(0.0, 0.0) }
   var flight = Flight.new(Tour { ..sample_tour(), planets: [], start })
-  flight.fire_many(:right, 8)
-  flight.fire_many(:up, 99)
+  add_puffs(edit flight, x: 8)
+  add_puffs(edit flight, y: -99)
   flight.advance(day)
   expect flight.puffs_left() == 0 and flight.bodies[0].motion.velocity == vec2(1.0, -2.75)
 }
 
 test "the next piece takes over when the leader crashes" {
   var flight = dive(3, days: 11)
-  flight.fire_many(:up, 27)
+  add_puffs(edit flight, y: -27)
   while flight.bodies.any(each => each.name().starts_with("A") and each.is_flying()) {
     expect not flight.is_over()
     flight.advance(1)
@@ -91,9 +87,9 @@ test "the next piece takes over when the leader crashes" {
 
 test "a puff can be taken back until time moves on" {
   var flight = Flight.new(sample_tour())
-  flight.fire_many(:up, 99)
+  add_puffs(edit flight, y: -99)
   expect flight.puffs_left() == 0 and flight.burn() == Burn { y: -30 }
-  flight.fire_many(:down, 30)
+  add_puffs(edit flight, y: 30)
   expect flight == Flight.new(sample_tour())
 
   flight.fire(:up)
@@ -107,17 +103,17 @@ test "a flight keeps each burn with its moment, but not one that comes to nothin
   flight.fire(:left)
   flight.fire(:right)
   flight.advance(7)
-  flight.fire_many(:right, 2)
+  add_puffs(edit flight, x: 2)
   flight.coast_to_end()
   expect flight.plan.burns == Map.of_pairs([(0, Burn { y: -3 }), (day + 7, Burn { x: 2 })])
 }
 
 test "the puffs of a later burn can't be used now" {
   var planned = dive(0, days: 1)
-  planned.fire_many(:left, 28)
+  add_puffs(edit planned, x: -28)
 
   var flight = Flight.new(planned.tour, planned.plan)
-  flight.fire_many(:up, 5)
+  add_puffs(edit flight, y: -5)
   expect flight.burn() == Burn { y: -2 } and flight.puffs_left() == 0
   flight.fire(:down)
   expect flight.burn() == Burn { y: -1 } and flight.puffs_left() == 1

@@ -1,6 +1,6 @@
 // Flights for tests to share. The sample tour stays the same when the real ones are tuned.
 import vectors { vec2 }
-import ./flight { Flight }
+import ./flight { Direction, Flight }
 import ./space { Motion, Planet, Ring }
 import ./tour { Targets, Tour }
 import ./tours
@@ -23,46 +23,48 @@ pub fn sample_tour() -> Tour {
   }
 }
 
+// Returns the puffs of a burn to the right and downward, or the other way for a number below 0.
+pub fn puffs_for(x: Int, y: Int) -> List<Direction> {
+  across: Direction = if x < 0 { :left } else { :right }
+  upright: Direction = if y < 0 { :up } else { :down }
+  List.filled(x.abs(), across) + List.filled(y.abs(), upright)
+}
+
+pub fn add_puffs(edit flight: Flight, x: Int = 0, y: Int = 0) {
+  for direction in puffs_for(x, y) { flight.fire(direction) }
+}
+
 // Brakes by this many puffs at the start, and then coasts.
 pub fn dive(puffs: Int, days: Int) -> Flight {
   var flight = Flight.new(sample_tour())
-  for _ in 0..puffs { flight.fire(:up) }
+  add_puffs(edit flight, y: -puffs)
   flight.advance(days * space.ticks_per_day)
   flight
 }
 
-// Fires puffs to the right and downward, or the other way for a number below 0.
-fn fire_puffs(edit flight: Flight, x: Int, y: Int) {
-  for _ in 0..x.abs() {
-    flight.fire(if x < 0 { :left } else { :right })
-  }
-
-  for _ in 0..y.abs() {
-    flight.fire(if y < 0 { :up } else { :down })
-  }
-}
-
-// Starts the real tour that has this title, with these puffs fired.
+// Starts the real tour that has this title, with this burn on day 0.
 pub fn opening(title: Str, x: Int, y: Int) -> Flight {
   tour = tours.all.first_where(each => each.title == title) else panic("there's such a tour")
   var flight = Flight.new(tour)
-  fire_puffs(edit flight, x, y)
+  add_puffs(edit flight, x, y)
   flight
 }
 
 type TourIndex = Int where 0 <= it < tours.all.size
 type Puffs = Int where -20 <= it <= 20
-type Burn { x: Puffs, y: Puffs, wait: u8 }
+
+// A burn, and then a wait of some ticks.
+type Leg { x: Puffs, y: Puffs, wait: u8 }
 
 // A flight on a real tour, for a test to generate.
-pub type Outing { tour: TourIndex, burns: List<Burn> }
+pub type Outing { tour: TourIndex, legs: List<Leg> }
 
 // Flies to the end of the tour, and looks at the flight after each tick.
 pub fn Outing.fly(self, look: fn(Flight)) -> Flight {
   var flight = Flight.new(tours.all[@tour])
-  for burn in @burns {
-    fire_puffs(edit flight, burn.x, burn.y)
-    coast(edit flight, burn.wait, look)
+  for leg in @legs {
+    add_puffs(edit flight, leg.x, leg.y)
+    coast(edit flight, leg.wait, look)
   }
 
   coast(edit flight, flight.tour.days * space.ticks_per_day, look)

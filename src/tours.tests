@@ -1,6 +1,6 @@
 import ./flight { Flight }
 import ./play { Play }
-import ./samples { Outing }
+import ./samples { Outing, puffs_for }
 
 // Puffs to the right and downward, fired at a tick.
 type Firing { tick: Int, x: Int, y: Int }
@@ -15,20 +15,14 @@ const records: List<(List<Firing>, Int)> = [
 
 fn at(tick: Int, x: Int, y: Int) -> Firing { Firing { tick, x, y } }
 
-// A player can only fire between beats, so this flies in fast forward and not tick by tick.
+// Flies as a player could. Fast forward goes a tenth of a day at a time, as `.` does, so this also
+// checks that each burn is at a moment that's easy to stop at.
 fn fly(tour: Tour, plan: [Firing]) -> Flight {
   var current = Play.new(Flight.new(tour))
   current.is_fast = true
   for firing in plan {
     while current.flight.tick < firing.tick and not current.flight.is_over() { current.run_beat() }
-    for _ in 0..firing.x.abs() {
-      current.fire(if firing.x < 0 { :left } else { :right })
-    }
-
-    for _ in 0..firing.y.abs() {
-      current.fire(if firing.y < 0 { :up } else { :down })
-    }
-
+    for direction in puffs_for(firing.x, firing.y) { current.fire(direction) }
     expect current.flight.tick == firing.tick
     expect current.flight.burn().x == firing.x and current.flight.burn().y == firing.y
   }
