@@ -53,7 +53,7 @@ pub fn App.open_best(edit self) {
 }
 
 // Goes back to day 0, and keeps the plan.
-pub fn App.retry(edit self) {
+pub fn App.rewind(edit self) {
   claim identical(@stage.plan(), (old @stage).plan())
 
   start = match @stage {

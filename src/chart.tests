@@ -293,7 +293,7 @@ fn marked_cells(flight: Flight, mark: Char) -> List<Cell> {
 test "a burn is marked where the leader will be, from 12 days before it until it has fired" {
   var flight = dive(3, days: 13)
   site = cell_of(flight.bodies[1].motion.position)
-  flight.fire(:left)
+  flight.add_puff(:left)
 
   day = space.ticks_per_day
   for tick in [day, 12 * day] { expect marked_cells(flight.at(tick), '◆') == [site] }
@@ -303,7 +303,7 @@ test "a burn is marked where the leader will be, from 12 days before it until it
 test "a burn at a split hides neither mark" {
   var flight = dive(3, days: 6)
   while flight.bodies.size == 1 { flight.advance(1) }
-  flight.fire(:left)
+  flight.add_puff(:left)
 
   (column, row) = cell_of(flight.bodies[0].motion.position)
   expect marked_cells(flight.at(0), '*') == [(column, row)]
@@ -316,7 +316,7 @@ fn try_burn(take flight: Flight, lead: Size) -> (Flight, List<Vector>) {
   var sites = List<Vector>()
   for step in 0..=2 * lead {
     if step > 0 { flight.advance(1) }
-    if step == lead { flight.fire(:left) }
+    if step == lead { flight.add_puff(:left) }
     if flight.plan.burns.has(flight.tick) and flight.leader() is some(leader) {
       sites.push(flight.bodies[leader].motion.position)
     }
@@ -406,7 +406,7 @@ test "a burn is marked under any part of a label, wherever the label is" {
 test "the arrow to a leader that's out of sight doesn't hide a burn where it comes back" {
   var flight = drifter(-89.5, [])
   flight.advance(space.ticks_per_day)
-  flight.fire(:left)
+  flight.add_puff(:left)
   expect marked_cells(flight.at(0), '←') == [(0, 21)]
   expect marked_cells(flight.at(0), '◆') == [(1, 21)]
 }

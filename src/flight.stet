@@ -87,7 +87,9 @@ fn Flight.burn_site(self) -> Vector? {
   @bodies[try @leader()].motion.position
 }
 
-// Returns where the burns fire from an earlier moment of this flight up to now, including both.
+// Returns where the burns fire from `earlier` up to now, including both. This flight must have come
+// from that one, as a forecast does. Time only adds sites at the end, so `earlier`'s are then the
+// first of these, and the rest are the new ones.
 pub fn Flight.burn_sites_since(self, earlier: Flight) -> List<Vector> {
   var sites = copy @burn_sites[earlier.burn_sites.size..]
   if @burn_site() is some(site) { sites.push(site) }
@@ -156,8 +158,9 @@ pub fn Flight.is_over(self) -> Bool {
   @tick >= @tour.last_tick() or @leader() is none
 }
 
-// Adds a puff to the present burn, if there's one left to fire.
-pub fn Flight.fire(edit self, direction: Direction) {
+// Adds a puff to the plan's burn at this moment, which fires only when time moves on. A puff that
+// opposes the burn takes one back instead, so it works even when none are left.
+pub fn Flight.add_puff(edit self, direction: Direction) {
   claim identical(self, Flight { ..old self, plan: @plan })
   claim every other: Int {
     if other != @tick { @plan.burn_at(other) == (old @plan).burn_at(other) }

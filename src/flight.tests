@@ -4,11 +4,11 @@ const day = space.ticks_per_day
 
 type Puffs = Int where 0 <= it <= 31
 type Wait = Int where 0 <= it <= 300
-type Move = fire(Direction, Puffs) | wait(Wait)
+type Move = add_puffs(Direction, Puffs) | wait(Wait)
 
 fn Flight.make(edit self, move: Move) {
   match move {
-    :fire(direction, puffs) => add_puffs(edit self, direction.x * puffs, direction.y * puffs)
+    :add_puffs(direction, puffs) => add_puffs(edit self, direction.x * puffs, direction.y * puffs)
     :wait(ticks) => @advance(ticks)
   }
 }
@@ -51,7 +51,7 @@ test "the tour ends early if everything crashes" {
 
 test "the jets move only the leader" (direction: Direction) {
   var coasting = dive(10, days: 8), steered = copy coasting
-  steered.fire(direction)
+  steered.add_puff(direction)
   coasting.advance(1)
   steered.advance(1)
 
@@ -92,16 +92,16 @@ test "a puff can be taken back until time moves on" {
   add_puffs(edit flight, y: 30)
   expect flight == Flight.new(sample_tour())
 
-  flight.fire(:up)
+  flight.add_puff(:up)
   flight.advance(1)
-  flight.fire(:down)
+  flight.add_puff(:down)
   expect flight.puffs_left() == 28
 }
 
 test "a flight keeps each burn with its moment, but not one that comes to nothing" {
   var flight = dive(3, days: 1)
-  flight.fire(:left)
-  flight.fire(:right)
+  flight.add_puff(:left)
+  flight.add_puff(:right)
   flight.advance(7)
   add_puffs(edit flight, x: 2)
   flight.coast_to_end()
@@ -115,7 +115,7 @@ test "the puffs of a later burn can't be used now" {
   var flight = Flight.new(planned.tour, planned.plan)
   add_puffs(edit flight, y: -5)
   expect flight.burn() == Burn { y: -2 } and flight.puffs_left() == 0
-  flight.fire(:down)
+  flight.add_puff(:down)
   expect flight.burn() == Burn { y: -1 } and flight.puffs_left() == 1
 }
 

@@ -59,7 +59,7 @@ pub fn show(edit current: Play) {
   })
 
   for (key, direction) in jet_keys {
-    if ui.is_pressed(key) { current.fire(direction) }
+    if ui.is_pressed(key) { current.add_puff(direction) }
   }
 
   if ui.is_pressed(:char('x')) { current.drop_burns() }
@@ -92,6 +92,7 @@ fn heading(current: Play) -> List<Run> {
     lines.rough_day_text(shown.tick)
   }
 
+  burn = lines.burn_text(shown.burn())
   [
     bright(shown.tour.title),
     faint("   Day "),
@@ -100,7 +101,7 @@ fn heading(current: Play) -> List<Run> {
     bright("{shown.score()}", palette.ring),
     faint("   Jets "),
     plain("{shown.puffs_left()}"),
-    bright(lines.burn_text(shown.burn())),
+    bright(if burn.is_empty() { "" } else { " {burn}" }),
     bright(if current.is_paused { "   PAUSED" } else { "" }),
     bright(if current.is_fast { "   FAST" } else { "" }),
   ]

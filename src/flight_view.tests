@@ -91,7 +91,7 @@ test "the heading has the score so far, and the Ahead line has just what's still
   // With 22 puffs, half of the pieces crash and the rest go on to score. With 23, they all crash.
   puffs = each(0, 10, 22, 23)
   var current = Play.new(Flight.new(sample_tour()))
-  for _ in 0..puffs { current.fire(:up) }
+  for _ in 0..puffs { current.add_puff(:up) }
   current.is_fast = true
 
   for today in 0..20 {

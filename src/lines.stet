@@ -73,20 +73,20 @@ pub fn day_text(tick: Int) -> Text {
   "{thousandths / 1000}.{(thousandths % 1000).zero_pad(3)}"
 }
 
-// Each arrow has a space before it.
+// Gives a burn as in "→7 ↑5". One of no puffs gives an empty text.
 pub fn burn_text(burn: Burn) -> Text {
-  var text = ""
+  var arrows = List<Text>()
   if burn.x != 0 {
-    text += if burn.x < 0 { " ←{-burn.x}" } else { " →{burn.x}" }
+    arrows.push(if burn.x < 0 { "←{-burn.x}" } else { "→{burn.x}" })
   }
 
   if burn.y != 0 {
-    text += if burn.y < 0 { " ↑{-burn.y}" } else { " ↓{burn.y}" }
+    arrows.push(if burn.y < 0 { "↑{-burn.y}" } else { "↓{burn.y}" })
   }
 
-  text
+  arrows.join(" ")
 }
 
 pub fn dated_burn(plan: Plan, tick: Int) -> Text {
-  "{burn_text(plan.burn_at(tick)).trim()} on day {day_text(tick)}"
+  "{burn_text(plan.burn_at(tick))} on day {day_text(tick)}"
 }

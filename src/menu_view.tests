@@ -4,7 +4,7 @@ import ./sample_game { Game, down, flying, gold_keys, opening_burns }
 
 with Fs, Disk, FileInfo, FileControl = FakeDisk.new(), Log = FakeLog.new()
 
-test "the menu starts the chosen tour, and r retries that one" {
+test "the menu starts the chosen tour, and r rewinds that one" {
   var game = Game.new()
   expect game.press("").contains("so aim before you break.")
   expect game.press(down + down + "\r").starts_with("Needle's Eye   Day 0.0")

@@ -61,8 +61,8 @@ fn Play.pace(self) -> Pace {
   if tide >= slow_motion_tide { :slow } else { :normal }
 }
 
-pub fn Play.fire(edit self, direction: Direction) {
-  @flight.fire(direction)
+pub fn Play.add_puff(edit self, direction: Direction) {
+  @flight.add_puff(direction)
   @forecast = look_ahead(@flight)
 }
 

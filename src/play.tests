@@ -3,10 +3,10 @@ import ./samples { Outing, sample_tour }
 
 test "the forecast comes true" {
   var current = Play.new(Flight.new(sample_tour()))
-  for _ in 0..each(0, 10, 19, 30) { current.fire(:up) }
+  for _ in 0..each(0, 10, 19, 30) { current.add_puff(:up) }
   current.is_fast = true
   current.run_beat()
-  current.fire(:left)
+  current.add_puff(:left)
 
   promised = copy current.forecast
   while current.flight.tick < promised.tick { current.run_beat() }
@@ -18,7 +18,7 @@ test "time slows just while the leader's tide is 45 or more" {
   var tides = Set<Int>()
   for puffs in [0, 3] {
     var current = Play.new(Flight.new(sample_tour()))
-    for _ in 0..puffs { current.fire(:up) }
+    for _ in 0..puffs { current.add_puff(:up) }
     while current.flight.tick < 9 * space.ticks_per_day {
       before = copy current.flight
       leader = before.bodies.first_where(each => each.is_flying()) else panic("nothing crashes")
@@ -33,11 +33,11 @@ test "time slows just while the leader's tide is 45 or more" {
   expect tides.has(44) and tides.has(45)
 }
 
-type Action = fire(Direction) | drop_burns | put_back_burns | jump(Jump) | beat(is_fast: Bool)
+type Action = add_puff(Direction) | drop_burns | put_back_burns | jump(Jump) | beat(is_fast: Bool)
 
 fn Play.act(edit self, action: Action) {
   match action {
-    :fire(direction) => @fire(direction)
+    :add_puff(direction) => @add_puff(direction)
     :drop_burns => @drop_burns()
     :put_back_burns => @put_back_burns()
     :jump(jump) => @jump(jump)
@@ -76,7 +76,7 @@ type Puffs = Int where 0 <= it <= 20
 type Detour { jump: Jump, direction: Direction, puffs: Puffs, then: Action }
 
 fn Detour.actions(self) -> List<Action> {
-  [Action.jump(@jump)] + List.filled(@puffs, Action.fire(@direction)) + [@then]
+  [Action.jump(@jump)] + List.filled(@puffs, Action.add_puff(@direction)) + [@then]
 }
 
 test "u gives the plan that a plain model does, whatever came between it and x" (

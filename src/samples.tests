@@ -31,7 +31,7 @@ pub fn puffs_for(x: Int, y: Int) -> List<Direction> {
 }
 
 pub fn add_puffs(edit flight: Flight, x: Int = 0, y: Int = 0) {
-  for direction in puffs_for(x, y) { flight.fire(direction) }
+  for direction in puffs_for(x, y) { flight.add_puff(direction) }
 }
 
 // Brakes by this many puffs at the start, and then coasts.

@@ -22,7 +22,7 @@ fn fly(tour: Tour, plan: [Firing]) -> Flight {
   current.is_fast = true
   for firing in plan {
     while current.flight.tick < firing.tick and not current.flight.is_over() { current.run_beat() }
-    for direction in puffs_for(firing.x, firing.y) { current.fire(direction) }
+    for direction in puffs_for(firing.x, firing.y) { current.add_puff(direction) }
     expect current.flight.tick == firing.tick
     expect current.flight.burn().x == firing.x and current.flight.burn().y == firing.y
   }

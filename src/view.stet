@@ -35,7 +35,7 @@ pub fn show(edit app: App) {
   }
 
   if app.stage is not :menu {
-    if ui.is_pressed(:char('r')) { app.retry() }
+    if ui.is_pressed(:char('r')) { app.rewind() }
     if ui.is_pressed(:char('m')) or ui.is_pressed(:escape) { app.stage = :menu }
   }
 
