@@ -1,9 +1,22 @@
-// Draws the sky: the planets, the rings, and the bodies with their tails.
+// Draws the sky, in layers. Each covers those that are listed before it:
+//
+// 1. The stars.
+// 2. The forecast's dots and then the tails, or in the results the trails and then the chosen one.
+// 3. The planets, so that a close pass takes no cells out of a rim.
+// 4. The rings.
+// 5. The forecast's `*` for a split, and then its `×` for a crash.
+// 6. The burns' `◆`, which step aside for all of 5 to 9 except a flying body.
+// 7. The bodies.
+// 8. The rings' labels, since a bead over a digit would leave a wrong number.
+// 9. The leader, or the arrow to it.
+// 10. A notice to the player.
+part chart_marks
+
 import math { tau }
 import random
 import vectors { vec2 }
-import extra/tui { Color, Frame, Style }
-import ./body { Body }
+import extra/tui { Color, Frame, Run, Style }
+import ./body { Body, Fate }
 import ./flight { Flight }
 import ./palette { Tint }
 import ./sketch { Sketch, dots_across, dots_down }
@@ -30,6 +43,9 @@ const ring_depth = 1.7
 // A planet is drawn this many dots short of its radius, which takes the corners off a small one.
 const rim_trim = 0.1
 
+// A column and a row of the frame.
+type Cell = (Int, Int)
+
 // `focus` is the point of the sky that's in the middle, and `scale` is dots for each unit of
 // length.
 type Chart { sketch: Sketch, size: Vector, focus: Vector, scale: F64 }
@@ -42,7 +58,13 @@ fn Chart.new(frame: Frame, focus: Vector, zoom: F64) -> Chart {
 
 // Draws a flight in progress, and the paths that lead to its forecast. A close-up follows the
 // leader.
-pub fn draw_flight(edit frame: Frame, flight: Flight, forecast: Flight, is_close_up: Bool) {
+pub fn draw_flight(
+  edit frame: Frame,
+  flight: Flight,
+  forecast: Flight,
+  is_close_up: Bool,
+  notice: Run? = none,
+) {
   var chart = if is_close_up and flight.leader() is some(leader) {
     Chart.new(frame, flight.bodies[leader].motion.position, close_up_zoom)
   } else {
@@ -51,17 +73,19 @@ pub fn draw_flight(edit frame: Frame, flight: Flight, forecast: Flight, is_close
 
   chart.draw_backdrop(edit frame)
   chart.draw_forecast(edit frame, flight, forecast)
-  for each in flight.bodies {
-    if each.is_flying() { chart.draw_tail(each) }
-  }
-
-  chart.paint_layer(edit frame)
+  chart.draw_tails(edit frame, flight)
   chart.draw_planets(edit frame, flight)
   chart.draw_rings(edit frame, flight)
-  chart.mark_forecast(edit frame, flight, forecast)
-  chart.mark_burns(edit frame, flight, forecast)
-  chart.draw_foreground(edit frame, flight)
-  if flight.leader() is some(leader) { chart.mark_leader(edit frame, flight.bodies[leader]) }
+
+  var marks = chart.fate_marks(flight, forecast, :split)
+  marks += chart.fate_marks(flight, forecast, :crashed)
+  marks += chart.body_marks(flight)
+  marks += chart.label_marks(flight)
+  if chart.leader_mark(frame, flight) is some(mark) { marks.push(mark) }
+
+  burns = chart.burn_marks(frame, forecast.burn_sites_since(flight), marks)
+  put_marks(edit frame, marks + burns)
+  if notice is some(run) { put_notice(edit frame, run, burns) }
 }
 
 // Draws every body's whole trail. The body at `highlighted` is drawn in white, over the others.
@@ -82,7 +106,7 @@ pub fn draw_trails(edit frame: Frame, flight: Flight, highlighted: Size?) {
   chart.paint_layer(edit frame)
   chart.draw_planets(edit frame, flight)
   chart.draw_rings(edit frame, flight)
-  chart.draw_foreground(edit frame, flight)
+  put_marks(edit frame, chart.body_marks(flight) + chart.label_marks(flight))
 }
 
 fn zoom_to_fit(flight: Flight) -> F64 {
@@ -115,8 +139,14 @@ fn Chart.draw_backdrop(edit self, edit frame: Frame) {
   @paint_layer(edit frame)
 }
 
-// Call it after the trails are painted, or a close pass would take whole cells out of a planet's
-// rim.
+fn Chart.draw_tails(edit self, edit frame: Frame, flight: Flight) {
+  for each in flight.bodies {
+    if each.is_flying() { @draw_tail(each) }
+  }
+
+  @paint_layer(edit frame)
+}
+
 fn Chart.draw_planets(edit self, edit frame: Frame, flight: Flight) {
   for index, planet in flight.tour.planets { @draw_planet(planet, palette.planet(index)) }
   @paint_layer(edit frame)
@@ -125,13 +155,6 @@ fn Chart.draw_planets(edit self, edit frame: Frame, flight: Flight) {
 fn Chart.draw_rings(edit self, edit frame: Frame, flight: Flight) {
   for ring in flight.tour.rings { @draw_ring(ring) }
   @paint_layer(edit frame)
-}
-
-fn Chart.draw_foreground(self, edit frame: Frame, flight: Flight) {
-  for each in flight.bodies { @mark_body(edit frame, each) }
-
-  // The labels go on top, since a bead over a digit would leave a wrong number.
-  for index, ring in flight.tour.rings { @label_ring(edit frame, ring, flight.scorers(index)) }
 }
 
 // Returns whether a body of the forecast is still flying, or hasn't yet split off.
@@ -159,75 +182,15 @@ fn Chart.draw_forecast(edit self, edit frame: Frame, flight: Flight, forecast: F
   @paint_layer(edit frame)
 }
 
-// Marks each split and crash that's still to come. Call it after all the dots are painted, or they
-// would cover the marks.
-fn Chart.mark_forecast(self, edit frame: Frame, flight: Flight, forecast: Flight) {
-  marks = forecast.bodies.filter(future => not future.is_flying() and is_to_come(future, flight))
-  for marked in marks.sorted_by(each => each.fate is :crashed) {
-    (glyph, tint) = if marked.fate is :split { ("*", palette.ice) } else { ("×", palette.danger) }
-    @put(edit frame, marked.motion.position, glyph, palette.style(tint, 0.8))
-  }
-}
-
-// Marks each burn that the forecast reaches within the picture. If its cell is taken, a mark steps
-// aside to the left, or to the right if it would otherwise leave the picture.
-fn Chart.mark_burns(self, edit frame: Frame, flight: Flight, forecast: Flight) {
-  taken = @taken_cells(frame, flight, forecast)
-  for site in forecast.burn_sites_since(flight) {
-    var (column, row) = @to_cell(site)
-    if not is_within(frame, (column, row)) { continue }
-    while taken.has((column, row)) { column -= 1 }
-    while column < 0 or taken.has((column, row)) { column += 1 }
-    frame.put(column, row, "◆", palette.style(palette.jets))
-  }
-}
-
-// Returns the cells that have a `*`, a `×`, a ring's label or the arrow to the leader.
-fn Chart.taken_cells(self, frame: Frame, flight: Flight, forecast: Flight) -> Set<(Int, Int)> {
-  var taken = Set<(Int, Int)>()
-  for future in forecast.bodies {
-    if future.fate is :crashed or (future.fate is :split and is_to_come(future, flight)) {
-      taken.add(@to_cell(future.motion.position))
-    }
-  }
-
-  for index, ring in flight.tour.rings {
-    (column, row) = @label_start(ring)
-    for at in 0..label(ring, flight.scorers(index)).char_count() { taken.add((column + at, row)) }
-  }
-
-  if flight.leader() is some(leader) {
-    cell = @to_cell(flight.bodies[leader].motion.position)
-    if not is_within(frame, cell) and nearest_cell(frame, cell) is some(edge) { taken.add(edge) }
-  }
-
-  taken
-}
-
-fn is_within(frame: Frame, cell: (Int, Int)) -> Bool {
-  0 <= cell.0 < frame.columns and 0 <= cell.1 < frame.rows
-}
-
-// Returns the frame's nearest cell to this one, unless it has no cells.
-fn nearest_cell(frame: Frame, cell: (Int, Int)) -> (Int, Int)? {
-  if frame.columns == 0 or frame.rows == 0 { return none }
-  (cell.0.clamp(0, frame.columns - 1), cell.1.clamp(0, frame.rows - 1))
-}
-
 fn Chart.to_dots(self, point: Vector) -> Vector { (point - @focus) * @scale + @size / 2.0 }
 
-fn Chart.to_cell(self, point: Vector) -> (Int, Int) {
+fn Chart.to_cell(self, point: Vector) -> Cell {
   cell = @to_dots(point).over(vec2(F64(dots_across), F64(dots_down)))
   (cell.x.floor().to_int_clamped(), cell.y.floor().to_int_clamped())
 }
 
 fn Chart.line(edit self, from: Vector, to: Vector, color: Color) {
   @sketch.line(@to_dots(from), @to_dots(to), color)
-}
-
-fn Chart.put(self, edit frame: Frame, point: Vector, text: Str, style: Style) {
-  (column, row) = @to_cell(point)
-  frame.put(column, row, text, style)
 }
 
 fn Chart.draw_stars(edit self) {
@@ -282,48 +245,4 @@ fn Chart.draw_tail(edit self, flying: Body) {
 fn Chart.draw_trail(edit self, traced: Body, color: Color) {
   points = traced.path()
   for at in 1..points.size { @line(points[at - 1], points[at], color) }
-}
-
-// The label has the ring's prize, and how many bodies have collected it.
-fn label(ring: Ring, scorers: Int) -> Text {
-  if scorers == 0 { "{ring.prize}" } else { "{ring.prize}×{scorers}" }
-}
-
-fn Chart.label_start(self, ring: Ring) -> (Int, Int) {
-  (column, row) = @to_cell(ring.to + vec2(ring_depth, 0.0))
-  (column + 1, row)
-}
-
-fn Chart.label_ring(self, edit frame: Frame, ring: Ring, scorers: Int) {
-  (column, row) = @label_start(ring)
-  frame.put(column, row, label(ring, scorers), palette.style(palette.ring, bold: scorers > 0))
-}
-
-fn Chart.mark_body(self, edit frame: Frame, marked: Body) {
-  position = marked.motion.position
-  bead = if marked.mass > 3 { "●" } else { "•" }
-  match marked.fate {
-    :flying => @put(edit frame, position, bead, palette.style(tint_of(marked)))
-    :crashed => @put(edit frame, position, "×", palette.style(palette.danger))
-    :split => {}
-  }
-}
-
-// A leader that's out of sight is shown by an arrow at the edge.
-fn Chart.mark_leader(self, edit frame: Frame, leader: Body) {
-  (column, row) = @to_cell(leader.motion.position)
-  shown = nearest_cell(frame, (column, row)) else return
-  glyph = if column < 0 {
-    "←"
-  } else if column >= frame.columns {
-    "→"
-  } else if row < 0 {
-    "↑"
-  } else if row >= frame.rows {
-    "↓"
-  } else {
-    "@"
-  }
-
-  frame.put(shown.0, shown.1, glyph, palette.style(palette.ice, bold: true))
 }

@@ -83,8 +83,6 @@ test "the final picture zooms out for trails that stray, up to a limit" {
 // At this size the whole sky just fits, and a cell is 1 across and 2 down.
 const full_size = (160, 41)
 
-type Cell = (Int, Int)
-
 fn cell_of(point: Vector) -> Cell {
   ((point.x + 80.0).floor().to_int_clamped(), ((point.y + 41.0) / 2.0).floor().to_int_clamped())
 }

@@ -1,6 +1,6 @@
 // The screen of a flight in progress, and its keys.
 import extra/term_ui as ui
-import extra/tui { Frame, Key, Run }
+import extra/tui { Key, Run }
 import ./body { Mass }
 import ./chart
 import ./flight { Direction, Flight }
@@ -23,9 +23,9 @@ const jet_keys: [(Key, Direction); 8] = [
 
 pub fn show(edit current: Play) {
   lines.show(heading(current))
+  notice = ask_for_puffs(current.puffs_lacked)
   ui.canvas((edit frame) => {
-    chart.draw_flight(edit frame, current.flight, current.forecast, current.is_close_up)
-    if current.puffs_lacked > 0 { ask_for_puffs(edit frame, current.puffs_lacked) }
+    chart.draw_flight(edit frame, current.flight, current.forecast, current.is_close_up, notice)
   })
 
   lines.show(leader_line(current.flight))
@@ -74,14 +74,10 @@ pub fn show(edit current: Play) {
   if not current.is_paused and ui.every("beat", play.beat) { current.run_beat() }
 }
 
-// The message goes over the lowest row of the picture where it hides no burn's mark, if there's
-// one.
-fn ask_for_puffs(edit picture: Frame, count: Size) {
-  marks = picture.runs().map(runs => runs.sum(run => run.text.count("◆")))
-  row = marks.find_last_where(found => found == marks.min()) else return
+fn ask_for_puffs(count: Size) -> Run? {
+  if count == 0 { return none }
   puffs = count.with_noun("puff", "puffs")
-  message = "To undrop, take back {puffs} with the opposite keys "
-  picture.put_row(0, row, [bright(message, palette.danger)])
+  bright("To undrop, take back {puffs} with the opposite keys ", palette.danger)
 }
 
 fn heading(current: Play) -> List<Run> {
