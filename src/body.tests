@@ -1,4 +1,5 @@
 import vectors { vec2 }
+import ./samples { dive, opening }
 
 const planets = [Planet { center: vec2(0.0, 0.0), radius: 6.0, pull: 10_000.0 }]
 
@@ -75,4 +76,21 @@ test "a body that falls onto a planet crashes at its surface" {
   while body.is_flying() { body.fly(planets, []) }
   expect body.fate is :crashed and 5.5 < body.motion.position.x < 6.0
   expect body.trail.first() == vec2(20.0, 0.0) and body.trail.size > 10
+}
+
+test "pieces that have just split off still have a tail" {
+  var flight = dive(3, days: 6)
+  while flight.bodies.size == 1 { flight.advance(1) }
+  expect flight.bodies.all(each => (each.tail()[0] - each.motion.position).length() > 8.0)
+}
+
+test "a piece's trail doesn't go through a ring that only its parent crossed" {
+  var flight = opening("Three Sisters", 3, -20)
+  flight.coast_to_end()
+  (comet, piece) = (flight.bodies[0], flight.bodies[1])
+  expect not comet.scored.is_empty() and piece.scored.is_empty()
+
+  for at in 1..piece.trail.size {
+    expect not flight.tour.rings.any(ring => ring.is_crossed(piece.trail[at - 1], piece.trail[at]))
+  }
 }
