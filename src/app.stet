@@ -96,7 +96,7 @@ pub fn App.finish(edit self) {
 // the results say why.
 pub fn App.save(edit self) {
   if edit @stage is :ended(results) {
-    @file.record(edit @logbook, @chosen, results.flight.plan) catch e {
+    @file.save(edit @logbook, @chosen, results.flight.plan) catch e {
       results.save_failure = match e {
         Damage(damage) => "{damage.message}"
         io.Error(failure) => "{failure.reason}"

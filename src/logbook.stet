@@ -21,7 +21,7 @@ pub spec fn Logbook.keeps_bests_of(self, before: Logbook) -> Bool {
   }
 }
 
-spec fn Best.is_true_of(self, tour: Tour) -> Bool {
+pub spec fn Best.is_true_of(self, tour: Tour) -> Bool {
   @plan.fits(tour) and every flown: Flight {
     if identical(flown.tour, tour) and identical(flown.plan, @plan) and flown.is_over() {
       flown.bodies.sum(each => each.points(tour.rings)) == @score
@@ -29,7 +29,22 @@ spec fn Best.is_true_of(self, tour: Tour) -> Bool {
   }
 }
 
-pub fn Logbook.new() -> Logbook { Logbook {} }
+// Flies a plan to the end of a tour, to find its score.
+pub fn Best.from_plan(tour: Tour, plan: Plan) -> Best {
+  claim identical(result.plan, plan) and result.is_true_of(tour)
+  claim result.score == fly_through(tour, plan).score()
+
+  ended = fly_through(tour, plan)
+  prove every flown: Flight {
+    if identical(flown.tour, ended.tour) and identical(flown.plan, plan) and flown.is_over() {
+      identical(flown.bodies, ended.bodies)
+    }
+  } by {
+    flight.same_plan_same_flight(flown, ended)
+  }
+
+  Best { plan, score: ended.score() }
+}
 
 fn fly_through(tour: Tour, plan: Plan) -> Flight {
   claim identical(result.tour, tour) and identical(result.plan, plan) and result.is_over()
@@ -39,44 +54,37 @@ fn fly_through(tour: Tour, plan: Plan) -> Flight {
   flown
 }
 
-// Keeps a plan if it's the tour's first or beats its best, and returns whether it did. It flies the
-// plan for itself, so it takes nobody's word for a score.
-pub fn Logbook.record(edit self, tour: Size, plan: Plan) -> Bool {
-  claim result
-    == ((old @bests).get(tour) is none
-      or fly_through(tours.all[tour], plan).score() > (old @bests)[tour].score)
-  claim if result {
-    @bests.get(tour) is some(best) and identical(best.plan, plan)
-  }
+pub fn Logbook.new() -> Logbook { Logbook {} }
 
-  ended = fly_through(tours.all[tour], plan)
-  score = ended.score()
-  prove every flown: Flight {
-    if identical(flown.tour, ended.tour) and identical(flown.plan, plan) and flown.is_over() {
-      identical(flown.bodies, ended.bodies)
-    }
-  } by {
-    flight.same_plan_same_flight(flown, ended)
-  }
+// Only a tour's first best or a higher score is kept. So on a tie, a logbook keeps what it has.
+pub fn Logbook.would_keep(self, tour: Size, offered: Best) -> Bool {
+  claim result == (@bests.get(tour) is none or offered.score > @bests[tour].score)
 
-  if @bests.get(tour) is some(best) and score <= best.score { return false }
-  @bests[tour] = Best { plan, score }
-  true
+  held = @bests.get(tour) else return true
+  offered.score > held.score
 }
 
-// Takes each of another logbook's bests that this one lacks or has a lower score for, and returns
-// whether there were any.
-pub fn Logbook.merge(edit self, other: Logbook) -> Bool {
+pub fn Logbook.would_keep_any(self, other: Logbook) -> Bool {
+  other.bests.any((tour, offered) => @would_keep(tour, offered))
+}
+
+// The caller has to prove that the score is true, as that of `Best.from_plan` is.
+pub fn Logbook.offer(edit self, tour: Size, offered: Best) {
+  proved require tour < tours.all.size and offered.is_true_of(tours.all[tour])
+  claim if old @would_keep(tour, offered) {
+    @bests.get(tour) is some(best) and identical(best, offered)
+  } else {
+    identical(self, old self)
+  }
+
+  if @would_keep(tour, offered) { @bests[tour] = offered }
+}
+
+// Offers it each of another logbook's bests.
+pub fn Logbook.merge(edit self, other: Logbook) {
   claim every tour, offered in other.bests {
     @bests.get(tour) is some(best) and best.score >= offered.score
   }
 
-  var has_changed = false
-  for tour, offered in other.bests {
-    if @bests.get(tour) is some(best) and offered.score <= best.score { continue }
-    @bests[tour] = offered
-    has_changed = true
-  }
-
-  has_changed
+  for tour, offered in other.bests { @offer(tour, offered) }
 }

@@ -1,7 +1,7 @@
 // The logbook on disk, which several games may share.
 import io
 import json { Json }
-import ./logbook { Logbook }
+import ./logbook { Best, Logbook }
 import ./plan { Burn, Plan }
 import ./tours
 
@@ -44,8 +44,9 @@ fn decode(contents: [u8]) -> Logbook {
     if not plan.is_allowed_on(tours.all[tour]) { fail Damage.forbidden_plan }
     if book.bests.has(tour) { fail Damage.repeated_tour }
 
-    _ = book.record(tour, plan)
-    if book.bests[tour].score != best.score { fail Damage.wrong_score }
+    flown = Best.from_plan(tours.all[tour], plan)
+    if flown.score != best.score { fail Damage.wrong_score }
+    book.offer(tour, flown)
   }
 
   book
@@ -81,31 +82,31 @@ pub fn LogbookFile.load(self) -> Logbook {
 // How long a save waits for another game's. The screen stands still meanwhile.
 const longest_wait = 2s
 
-// Saves a plan if it's a new best, and any of the `known` bests that the file lacks or has a lower
-// score for. `known` gains all that's read or saved, so it has the plan only once that's on disk.
-pub fn LogbookFile.record(self, edit known: Logbook, tour: Size, plan: Plan) {
-  claim known.keeps_bests_of(old known)
+// Saves a plan if it's a new best, and any of the game's `listed` bests that the file lacks or has
+// a lower score for. On a tie, the file keeps its plan and `listed` keeps its own.
+pub fn LogbookFile.save(self, edit listed: Logbook, tour: Size, plan: Plan) {
+  claim listed.keeps_bests_of(old listed)
+
+  // The game learns of other games' bests, even if the save then fails.
+  stored = @load()
+  listed.merge(stored)
 
   // With nothing to save, it doesn't matter whether the file can be written.
-  var book = @load()
-  if not catch_up(edit book, edit known, tour, plan) { return }
+  flown = Best.from_plan(tours.all[tour], plan)
+  if not stored.would_keep(tour, flown) and not stored.would_keep_any(listed) { return }
 
   if @own_folder is some(folder) { io.make_folders(folder) }
-
-  // Another game may have saved since that look, so decide again while holding the file.
   io.update(@path, wait: longest_wait, contents => {
-    book = if contents is some(saved) { decode(saved) } else { Logbook.new() }
-    _ = catch_up(edit book, edit known, tour, plan)
-    encode(book)
+    // Another game may have saved since that look, so learn from the file again while holding it.
+    var latest = if contents is some(saved) { decode(saved) } else { Logbook.new() }
+    listed.merge(latest)
+
+    // The file gets back the bests that it has lost, and then the new plan if that beats them.
+    latest.merge(listed)
+    latest.offer(tour, flown)
+    encode(latest)
   })
 
-  _ = known.merge(book)
-}
-
-// Gives the logbook that was just read and the known one each other's bests, and offers the plan to
-// the first. Returns whether that one changed, and so has to be saved.
-fn catch_up(edit found: Logbook, edit known: Logbook, tour: Size, plan: Plan) -> Bool {
-  _ = known.merge(found)
-  was_behind = found.merge(known)
-  found.record(tour, plan) or was_behind
+  // The game lists its own plan only once that's on disk.
+  listed.offer(tour, flown)
 }

@@ -9,9 +9,9 @@ fn file() -> LogbookFile { LogbookFile { path: "book" } }
 
 // Finishes a tour in a game that knows of no bests, and returns those that it knows afterward.
 fn finish(tour: Size, plan: Plan) -> Logbook {
-  var known = Logbook.new()
-  file().record(edit known, tour, plan)
-  known
+  var listed = Logbook.new()
+  file().save(edit listed, tour, plan)
+  listed
 }
 
 // On First Skim, 8 puffs win bronze, 14 score 950, and 28 score nothing.
@@ -33,7 +33,7 @@ test "any flight's plan reads back, with the score that it won" (outing: Outing)
   flown = outing.fly(_ => {})
   tour = tours.all.find(flown.tour) else panic("it's a real tour")
   _ = finish(tour, flown.plan)
-  expect file().load().bests[tour] == logbook.Best { plan: flown.plan, score: flown.score() }
+  expect file().load().bests[tour] == Best { plan: flown.plan, score: flown.score() }
 }
 
 test "a bad logbook is refused, and never saved over" {
@@ -111,8 +111,8 @@ test "games that put back lost bests at the same time lose none, whatever fails"
   }
 
   outcomes = simulate(() => tasks.map(books, book => {
-    var known = book
-    file().record(edit known, 0, braking(29)) catch _ { return false }
+    var listed = book
+    file().save(edit listed, 0, braking(29)) catch _ { return false }
     true
   }))
 
