@@ -76,9 +76,8 @@ pub fn App.jump(edit self, jump: Jump) {
   if edit @stage is :playing(current) { current.jump(jump) }
 }
 
-// Flies the rest of the plan, and shows the results.
+// Flies the rest of the plan, saves it if it's a new best, and shows the results.
 pub fn App.finish(edit self) {
-  claim terminates
   claim identical(@stage.plan(), (old @stage).plan())
   claim if old @stage is :playing(played) {
     @stage is :ended(results)
@@ -87,20 +86,21 @@ pub fn App.finish(edit self) {
   }
 
   :playing(current) = @stage else return
-  var flight = current.flight
-  flight.coast_to_end()
-  @stage = :ended(Results { flight, dropped: current.dropped })
-}
-
-// Saves the results' plan if it's a new best, and any bests that the file has lost. If that fails,
-// the results say why.
-pub fn App.save(edit self) {
-  if edit @stage is :ended(results) {
-    @file.save(edit @logbook, @chosen, results.flight.plan) catch e {
-      results.save_failure = match e {
-        Damage(damage) => "{damage.message}"
-        io.Error(failure) => "{failure.reason}"
-      }
+  var results = fly_to_results(current)
+  @file.save(edit @logbook, @chosen, results.flight.plan) catch e {
+    results.save_failure = match e {
+      Damage(damage) => "{damage.message}"
+      io.Error(failure) => "{failure.reason}"
     }
   }
+
+  @stage = :ended(results)
+}
+
+fn fly_to_results(current: Play) -> Results {
+  claim terminates
+
+  var flight = current.flight
+  flight.coast_to_end()
+  Results { flight, dropped: current.dropped }
 }

@@ -49,7 +49,6 @@ fn App.fly(edit self, attempt: Attempt) -> Bool {
   @chosen = attempt.tour
   @stage = :playing(Play.new(attempt.flown()))
   @finish()
-  @save()
   @stage is :ended(results) and results.save_failure is none
 }
 

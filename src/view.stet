@@ -31,7 +31,6 @@ pub fn show(edit app: App) {
 
   if app.stage is :playing(current) and (current.flight.is_over() or ui.is_pressed(:char('e'))) {
     app.finish()
-    app.save()
   }
 
   if app.stage is not :menu {
