@@ -22,8 +22,14 @@ const jet_keys: [(Key, Direction); 8] = [
 ]
 
 pub fn show(edit current: Play) {
+  draw(current)
+  handle_keys(edit current)
+  if not current.is_paused and ui.every("beat", play.beat) { current.run_beat() }
+}
+
+fn draw(current: Play) {
   lines.show(heading(current))
-  notice = ask_for_puffs(current.puffs_lacked)
+  notice = ask_for_puffs(current.excess_puffs)
   ui.canvas((edit frame) => {
     chart.draw_flight(edit frame, current.flight, current.forecast, current.is_close_up, notice)
   })
@@ -51,10 +57,12 @@ pub fn show(edit current: Play) {
     ("m", "menu"),
     ("q", "quit"),
   ])
+}
 
-  // The message lasts until the next key, even one that does nothing else.
+fn handle_keys(edit current: Play) {
+  // `u`'s message lasts until the next key, even one that does nothing else.
   ui.intercept_keys(event => {
-    if event is :key(_, _) { current.puffs_lacked = 0 }
+    if event is :key(_, _) { current.forget_refusal() }
     false
   })
 
@@ -63,15 +71,10 @@ pub fn show(edit current: Play) {
   }
 
   if ui.is_pressed(:char('x')) { current.drop_burns() }
-  if ui.is_pressed(:char('u')) {
-    current.puffs_lacked = current.excess_puffs()
-    current.put_back_burns()
-  }
-
+  if ui.is_pressed(:char('u')) { current.put_back_burns() }
   if ui.is_pressed(:char(' ')) { current.is_paused = not current.is_paused }
   if ui.is_pressed(:char('f')) { current.is_fast = not current.is_fast }
   if ui.is_pressed(:char('z')) { current.is_close_up = not current.is_close_up }
-  if not current.is_paused and ui.every("beat", play.beat) { current.run_beat() }
 }
 
 fn ask_for_puffs(count: Size) -> Run? {

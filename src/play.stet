@@ -25,11 +25,12 @@ pub type Play {
   pub readonly forecast: Flight,
   // The burns that were last dropped, until they're put back.
   pub readonly dropped: Plan = Plan.new(),
+  // If putting them back was just refused, this is how far over the tour's allowance the plan would
+  // have been. Otherwise it's 0.
+  pub readonly excess_puffs: Size = 0,
   pub is_paused: Bool = true,
   pub is_fast: Bool = false,
   pub is_close_up: Bool = false,
-  // If the last key failed to put back the dropped burns, this is how many puffs they lacked.
-  pub puffs_lacked: Size = 0,
 }
   // The forecast is never out of date.
   claim identical(@forecast, look_ahead(@flight))
@@ -85,14 +86,8 @@ pub fn Play.drop_burns(edit self) {
   @forecast = look_ahead(@flight)
 }
 
-// Returns how far over the tour's allowance the plan would be with the dropped burns put back.
-pub fn Play.excess_puffs(self) -> Size {
-  claim result == max(@flight.plan.overlaid_with(@dropped).total_puffs() - @flight.tour.puffs, 0)
-
-  max(@flight.plan.overlaid_with(@dropped).puffs() - @flight.tour.puffs, 0)
-}
-
-// Puts back all the dropped burns, or none if the plan would then have too many puffs.
+// Puts back all the dropped burns. If the plan would then have too many puffs, it puts back none,
+// and notes how many too many.
 pub fn Play.put_back_burns(edit self) {
   // It never changes a burn at a moment where none was dropped.
   claim every tick: Int {
@@ -101,7 +96,10 @@ pub fn Play.put_back_burns(edit self) {
     }
   }
 
-  // If they fit, each goes back to its own moment and is forgotten. If not, nothing changes.
+  claim @excess_puffs
+    == max((old @flight.plan).overlaid_with(old @dropped).total_puffs() - @flight.tour.puffs, 0)
+
+  // If they fit, each goes back to its own moment and is forgotten. If not, nothing else changes.
   claim if (old @flight.plan).overlaid_with(old @dropped).fits(old @flight.tour) {
     @dropped.burns.is_empty() and every tick: Int {
       if (old @dropped).burns.has(tick) {
@@ -109,7 +107,7 @@ pub fn Play.put_back_burns(edit self) {
       }
     }
   } else {
-    identical(self, old self)
+    identical(self, Play { ..old self, excess_puffs: @excess_puffs })
   }
 
   // The clock stays where it is, unless the flight now ends before that.
@@ -120,17 +118,20 @@ pub fn Play.put_back_burns(edit self) {
     flight: @flight,
     forecast: @forecast,
     dropped: @dropped,
+    excess_puffs: @excess_puffs,
   })
 
-  if @dropped.burns.is_empty() { return }
   plan = @flight.plan.overlaid_with(@dropped)
-  if not plan.is_allowed_on(@flight.tour) { return }
+  @excess_puffs = max(plan.puffs() - @flight.tour.puffs, 0)
+  if @dropped.burns.is_empty() or not plan.is_allowed_on(@flight.tour) { return }
 
   // Some may be in the past by now, so the plan is flown again from day 0. It may end sooner.
   @flight = Flight.new(@flight.tour, plan).at(@flight.tick)
   @forecast = look_ahead(@flight)
   @dropped = Plan.new()
 }
+
+pub fn Play.forget_refusal(edit self) { @excess_puffs = 0 }
 
 // Dropping burns and at once putting them back leaves the plan just as it was. Only the prover uses
 // this, which isn't a lemma since those can't call a function that edits.
