@@ -11,9 +11,8 @@ import ./tours
 // `selected` is a position in the flight's scorecard. `page_turns` counts how often the list of
 // burns has been paged on, and it starts again after its last page.
 pub data Results {
-  flight: Flight,
-  // The dropped burns are kept for when the player goes back.
-  dropped: Plan = Plan.new(),
+  // Its flight is over. It carries on if the player goes back.
+  play: Play,
   selected: Size = 0,
   page_turns: Size = 0,
   shows_scorecard: Bool = true,
@@ -26,7 +25,7 @@ spec fn Stage.plan(self) -> Plan? {
   match self {
     :menu => none
     :playing(current) => current.flight.plan
-    :ended(results) => results.flight.plan
+    :ended(results) => results.play.flight.plan
   }
 }
 
@@ -56,24 +55,20 @@ pub fn App.open_best(edit self) {
 pub fn App.rewind(edit self) {
   claim identical(@stage.plan(), (old @stage).plan())
 
-  start = match @stage {
-    :menu => return
-    :playing(current) => Play.new(current.flight.at(0), current.dropped)
-    :ended(results) => Play.new(results.flight.at(0), results.dropped)
-  }
-
-  @stage = :playing(start)
+  @leave_results()
+  if edit @stage is :playing(current) { current.rewind() }
 }
 
 // Moves in time. From the results, the only way is back.
 pub fn App.jump(edit self, jump: Jump) {
   claim identical(@stage.plan(), (old @stage).plan())
 
-  if @stage is :ended(results) and jump is :previous(_) {
-    @stage = :playing(Play.new(results.flight, results.dropped))
-  }
-
+  if jump is :previous(_) { @leave_results() }
   if edit @stage is :playing(current) { current.jump(jump) }
+}
+
+fn App.leave_results(edit self) {
+  if @stage is :ended(results) { @stage = :playing(results.play) }
 }
 
 // Flies the rest of the plan, saves it if it's a new best, and shows the results.
@@ -81,13 +76,14 @@ pub fn App.finish(edit self) {
   claim identical(@stage.plan(), (old @stage).plan())
   claim if old @stage is :playing(played) {
     @stage is :ended(results)
-      and results.flight.is_over()
-      and played.flight.leads_to(results.flight)
+      and results.play.flight.is_over()
+      and played.flight.leads_to(results.play.flight)
   }
 
   :playing(current) = @stage else return
-  var results = fly_to_results(current)
-  @file.save(edit @logbook, @chosen, results.flight.plan) catch e {
+  var results = Results { play: current }
+  results.play.finish()
+  @file.save(edit @logbook, @chosen, results.play.flight.plan) catch e {
     results.save_failure = match e {
       Damage(damage) => "{damage.message}"
       io.Error(failure) => "{failure.reason}"
@@ -95,12 +91,4 @@ pub fn App.finish(edit self) {
   }
 
   @stage = :ended(results)
-}
-
-fn fly_to_results(current: Play) -> Results {
-  claim terminates
-
-  var flight = current.flight
-  flight.coast_to_end()
-  Results { flight, dropped: current.dropped }
 }

@@ -51,9 +51,7 @@ fn look_ahead(flight: Flight) -> Flight {
 }
 
 // Takes up a flight where it is, paused.
-pub fn Play.new(take flight: Flight, take dropped: Plan = Plan.new()) -> Play {
-  Play { forecast: look_ahead(flight), flight, dropped }
-}
+pub fn Play.new(take flight: Flight) -> Play { Play { forecast: look_ahead(flight), flight } }
 
 fn Play.pace(self) -> Pace {
   if @is_fast { return :fast }
@@ -154,6 +152,24 @@ pub fn Play.jump(edit self, jump: Jump) {
   @flight = @flight.at(jump.target(@flight.tick, @flight.plan))
   @forecast = look_ahead(@flight)
   @is_paused = true
+}
+
+// Goes back to day 0, and keeps the plan.
+pub fn Play.rewind(edit self) { @take_up(@flight.at(0)) }
+
+// Flies the rest of the plan.
+pub fn Play.finish(edit self) {
+  claim terminates
+
+  var ended = @flight
+  ended.coast_to_end()
+  @take_up(ended)
+}
+
+// Starts afresh from this flight, so it's paused with no fast forward or zoom. Only the dropped
+// burns are carried over.
+fn Play.take_up(edit self, take flight: Flight) {
+  self = Play { ..Play.new(flight), dropped: @dropped }
 }
 
 pub fn Play.run_beat(edit self) {

@@ -19,7 +19,7 @@ const rows_per_scorecard_row = 4
 const burns_margin = "Burns  40/40  tab more".size
 
 pub fn show(edit results: Results) {
-  ended = results.flight
+  ended = results.play.flight
   entries = ended.scorecard()
   chosen = results.selected
   selected = entries[chosen]

@@ -2,6 +2,7 @@
 import system { FakeDisk, FakeLog }
 import extra/tui { Frame }
 import ./plan
+import ./play { Play }
 import ./sample_game { Game, doomed_keys, down, flying, gold_keys, left, opening_burns, right, up }
 import ./samples { dive }
 import ./tours
@@ -32,12 +33,12 @@ fn tile_names(screen: Str) -> List<Text> {
 test "the white trail is that of the piece whose details are shown" {
   // The comet split before it scored, so the scorecard has just A, B and C, which follow it.
   entry = each(0..3)
-  results = Results { flight: dive(3, days: 20), selected: entry }
+  results = Results { play: Play.new(dive(3, days: 20)), selected: entry }
   screen = Game.new(:ended(results)).render()
 
   // The picture has all but the two rows above it and the four below.
   var picture = Frame.new((80, 18))
-  chart.draw_trails(edit picture, results.flight, entry + 1)
+  chart.draw_trails(edit picture, results.play.flight, entry + 1)
   name = ["A", "B", "C"][entry]
   expect screen.text().lines()[20].starts_with("{name}, of mass 8")
   expect white_dots(screen) == white_dots(picture) and not white_dots(picture).is_empty()
@@ -59,7 +60,7 @@ test "the results show every fragment's prizes, and those add up to the score" {
   :ended(results) = game.app.stage else panic("it hasn't ended")
 
   var total = 0
-  for piece in results.flight.bodies {
+  for piece in results.play.flight.bodies {
     var marks = "", score = 0
     for index, prize in [10, 20, 30] {
       marks += if piece.scored.has(index) { "●" } else { "·" }
