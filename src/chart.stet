@@ -83,6 +83,7 @@ pub fn draw_flight(
   marks += chart.label_marks(flight)
   if chart.leader_mark(frame, flight) is some(mark) { marks.push(mark) }
 
+  // These come last because they depend on the others. They share no cell with any of them.
   burns = chart.burn_marks(frame, forecast.burn_sites_since(flight), marks)
   put_marks(edit frame, marks + burns)
   if notice is some(run) { put_notice(edit frame, run, burns) }
