@@ -76,6 +76,13 @@ pub fn Play.drop_burns(edit self) {
     identical(self, old self)
   }
 
+  // The earlier burns stay.
+  claim identical(@flight.tour, old @flight.tour)
+  claim every tick: Int {
+    @flight.plan.burn_at(tick)
+      == if tick < old @flight.tick { (old @flight.plan).burn_at(tick) } else { Burn {} }
+  }
+
   dropped = @flight.plan.burns_from(@flight.tick)
   if dropped.burns.is_empty() { return }
 
